@@ -1,11 +1,17 @@
 // Who is calling, and which rows they may reach. A statement takes each table from one of these
 // functions, and the library adds the team's condition, so a handler can't forget it.
 
+import error
+import json { Json }
 import keys
 import sql { Row }
 import server/auth
-import server/http { Staff }
+import server/db { Tx }
+import server/http { SignedIn, Staff }
+import server/owned
+import server/row_ids
 import server/tables
+import server/verbs
 
 // ## Signing in
 
@@ -31,9 +37,132 @@ pub fn sign_in(request: http.SignInRequest, operator_token: keys.Key) -> auth.Si
   })
 }
 
+// ## Callers
+// A handler under /teams/:team takes a Member, an Admin or an Owner. Whoever isn't in the team gets
+// 404. In a change, admitting the caller also locks the team, so its changes take turns, and what
+// one has read stays true until it commits.
+
+// In order of rank. Each may do all that those before it may.
+pub type Role = member | admin | owner
+pub Role is Json
+pub Role is Row
+
+pub check Member { team: owned.TenantOf<TeamKind>, role: Role, pub readonly account: Text }
+pub check Admin { pub member: Member }
+pub check Owner { pub member: Member }
+
+data InTeam { team: Int }
+
+fn admit_at_least(least: Role, by: SignedIn<Text>, given: InTeam, edit tx: Tx) -> Member {
+  claim if succeeds {
+    match least {
+      :member => true
+      :admin => result.role is :admin | :owner
+      :owner => result.role is :owner
+    }
+  }
+
+  (team, membership) = Memberships.admit_in(edit tx, by.owner(), "{given.team}")
+  if Int(membership.role) < Int(least) { fail error.forbidden("this takes the role {least}") }
+  Member { team, role: membership.role, account: by.id }
+}
+
+pub Member is verbs.Caller<Text> {
+  checks = ["member"]
+
+  fn admit(take by: SignedIn<Text>, given: InTeam, edit tx: Tx) -> Member {
+    admit_at_least(:member, by, given, edit tx)
+  }
+}
+
+pub Admin is verbs.Caller<Text> {
+  checks = ["member", "admin"]
+
+  fn admit(take by: SignedIn<Text>, given: InTeam, edit tx: Tx) -> Admin {
+    Admin { member: admit_at_least(:admin, by, given, edit tx) }
+  }
+}
+
+pub Owner is verbs.Caller<Text> {
+  checks = ["member", "admin", "owner"]
+
+  fn admit(take by: SignedIn<Text>, given: InTeam, edit tx: Tx) -> Owner {
+    Owner { member: admit_at_least(:owner, by, given, edit tx) }
+  }
+}
+
 // ## Tables
 
 pub type Accounts {}
 Accounts is tables.Shared { name = "account" }
 
 pub fn all_accounts(_: Staff<Text>) -> sql.Writable<Accounts, sql.Everyone> { Accounts.rows() }
+
+pub fn own_account(user: SignedIn<Text>) -> sql.Writable<Accounts, sql.Everyone> {
+  Accounts.rows().where("name = {user.id}")
+}
+
+// Only an owner, who needs it to add a member, can learn that a name is in use.
+pub fn has_account(_: Owner, edit tx: Tx, name: Str) -> Bool {
+  tx.one<Text>("select name from {Accounts.rows()} where name = {name}") is not none
+}
+
+pub type TeamKind {}
+pub TeamKind is auth.TenantKind { name = "team" }
+
+pub type Teams {}
+
+Teams is tables.OfTenant {
+  Tenant = TeamKind
+  name = "team"
+  tenant_column = "id"
+}
+
+pub Teams is row_ids.Table {
+  Key = Int
+  fn column() -> row_ids.Column { Teams.whole().ids_in("id") }
+}
+
+pub type Memberships {}
+data Membership is Row { role: Role }
+
+Memberships is tables.OfTenant {
+  Tenant = TeamKind
+  name = "membership"
+  tenant_column = "team_id"
+}
+
+Memberships is tables.Admits {
+  Row = Membership
+  member_column = "account"
+}
+
+// Adds a team, and returns the user as its only member.
+pub fn add_team(user: SignedIn<Text>, edit tx: Tx, name: Str) -> Member {
+  team = Teams.add_tenant(edit tx, "name = {name}")
+  tx.execute(
+    "insert into {Memberships.writable(team)} (account, role) values ({user.id}, {Role.owner})"
+  )
+  Member { team, role: :owner, account: user.id }
+}
+
+pub fn teams_of(user: SignedIn<Text>) -> sql.Rows<Teams> {
+  Teams.readable_in(Memberships.tenants_of(user.owner()))
+}
+
+pub fn Member.team_row(self) -> sql.Writable<Teams> { Teams.writable(@team) }
+
+pub fn Member.memberships(self) -> sql.Rows<Memberships> { Memberships.readable(@team) }
+
+pub fn Owner.editable_memberships(self) -> sql.Writable<Memberships> {
+  Memberships.writable(@member.team)
+}
+
+// An owner may remove anyone, and anyone may leave.
+pub fn Member.removal_of(self, account: Str) -> sql.Statement {
+  if @role is not :owner and account != @account {
+    fail error.forbidden("only an owner may remove someone else")
+  }
+
+  "delete from {Memberships.writable(@team)} where account = {account}"
+}

@@ -32,3 +32,34 @@ pub fn sign_up(name: Str) -> TestClient {
 pub fn is_conflict(reply: Reply, code: Str) -> Bool {
   reply.status() == 409 and reply.text_at("code") == code
 }
+
+// One person's view of one team.
+pub data Team { client: TestClient, path: Text }
+
+pub fn new_team(owner: TestClient) -> Team {
+  id = owner.post("/teams", named("{owner.name}'s team")).int_at("id")
+  Team { client: owner, path: "/teams/{id}" }
+}
+
+// Runs a scene as ann, who owns a new team.
+pub fn with_team(scene: fn(Team)) { with_server(() => scene(new_team(sign_up("ann")))) }
+
+pub fn Team.get(self, path: Str) -> Reply { @client.get("{@path}{path}") }
+
+pub fn Team.post(self, path: Str, body: Str = "\{}") -> Reply {
+  @client.post("{@path}{path}", body)
+}
+
+pub fn Team.put(self, path: Str, body: Str) -> Reply { @client.put("{@path}{path}", body) }
+pub fn Team.delete(self, path: Str) -> Reply { @client.delete("{@path}{path}") }
+
+pub fn Team.set_role(self, account: Str, role: Str) -> Reply {
+  @put("/members/{account}", json.object().put("role", role).finish())
+}
+
+// Adds a new account to the team, and returns its view.
+pub fn Team.joined_by(self, account: Str, role: Str) -> Team {
+  client = sign_up(account)
+  expect @set_role(account, role).status() == 204
+  Team { ..self, client }
+}

@@ -11,9 +11,11 @@ import server/http
 import ./access
 import ./accounts
 import ./database
+import ./teams
 
 fn add_routes(edit router: http.Router<Text>) {
   accounts.add_routes(edit router)
+  teams.add_routes(edit router)
   router.health("/healthz", () => true)
 }
 
@@ -33,7 +35,9 @@ pub fn main() {
   // Check the settings first, since a migration can't be undone.
   http_config.validate(host)
 
-  var opened = db.open_from_settings(db.all_serializable())
+  // Each of a team's changes holds the team's lock (access.stet). Most write to its root folder, so
+  // at serializable they would only conflict and run again.
+  var opened = db.open_from_settings(db.all_read_committed())
   opened.migrate<database.Migrations>()
 
   cores.each(config.core_count(port), _ => {
