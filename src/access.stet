@@ -166,3 +166,21 @@ pub fn Member.removal_of(self, account: Str) -> sql.Statement {
 
   "delete from {Memberships.writable(@team)} where account = {account}"
 }
+
+pub type Entries {}
+
+Entries is tables.OfTenant {
+  Tenant = TeamKind
+  name = "entry"
+  tenant_column = "team_id"
+}
+
+pub Entries is row_ids.Table {
+  Key = Int
+  fn column() -> row_ids.Column { Entries.whole().ids_in("id") }
+}
+
+pub fn Member.entries(self) -> sql.Rows<Entries> { Entries.readable(@team) }
+
+// package.stet lets only store.stet call this.
+pub fn Member.editable_entries(self) -> sql.Writable<Entries> { Entries.writable(@team) }

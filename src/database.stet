@@ -40,5 +40,24 @@ pub Migrations is db.Schema {
       "exists (select 1 from membership where team_id = team.id and role = 'owner')",
       message: "a team has to keep an owner",
     ),
+    db.step(
+      "create_entry",
+      """
+        create table entry (
+          id bigserial primary key,
+          team_id bigint not null references team,
+          parent_id bigint,
+          kind text not null check (kind in ('folder', 'file')),
+          name text not null,
+          name_key text collate "C" not null,
+          unique (team_id, id),
+          foreign key (team_id, parent_id) references entry (team_id, id),
+          constraint one_name_per_folder unique (team_id, parent_id, name_key));
+        alter table team
+          add root_id bigint not null default nextval('entry_id_seq'),
+          add entry_count bigint not null default 0,
+          add foreign key (id, root_id) references entry (team_id, id) deferrable initially deferred
+        """,
+    ),
   ]
 }

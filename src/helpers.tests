@@ -34,11 +34,11 @@ pub fn is_conflict(reply: Reply, code: Str) -> Bool {
 }
 
 // One person's view of one team.
-pub data Team { client: TestClient, path: Text }
+pub data Team { client: TestClient, path: Text, root: Int }
 
 pub fn new_team(owner: TestClient) -> Team {
-  id = owner.post("/teams", named("{owner.name}'s team")).int_at("id")
-  Team { client: owner, path: "/teams/{id}" }
+  team = owner.post("/teams", named("{owner.name}'s team"))
+  Team { client: owner, path: "/teams/{team.int_at("id")}", root: team.int_at("root_id") }
 }
 
 // Runs a scene as ann, who owns a new team.
@@ -63,3 +63,20 @@ pub fn Team.joined_by(self, account: Str, role: Str) -> Team {
   expect @set_role(account, role).status() == 204
   Team { ..self, client }
 }
+
+pub fn placed(parent_id: Int, name: Str) -> json.Writer {
+  json.object().put("parent_id", parent_id).put("name", name)
+}
+
+pub fn Team.folder(self, parent_id: Int, name: Str) -> Int {
+  @post("/folders", placed(parent_id, name).finish()).int_at("id")
+}
+
+// Adds folders called d, each inside the last, and returns the deepest.
+pub fn Team.nest(self, parent_id: Int, levels: Int) -> Int {
+  var deepest = parent_id
+  for _ in 0..levels { deepest = @folder(deepest, "d") }
+  deepest
+}
+
+pub fn Team.path_of(self, id: Int) -> Text { @get("/entries/{id}").text_at("path") }

@@ -10,6 +10,7 @@ import server/row_ids { Id }
 import server/verbs { Verbs }
 import ./access { Member, Owner, Role, Teams }
 import ./accounts { AccountName }
+import ./store
 
 pub fn add_routes(edit router: http.Router<Text>) {
   router.change("POST /teams", add_team)
@@ -26,7 +27,7 @@ const max_teams_created = 100
 
 type TeamName = Text where 1 <= it.char_count() <= 100
 data NewTeam is Json { name: TeamName }
-data Team is Json, Row { id: Id<Teams>, name: Text }
+data Team is Json, Row { id: Id<Teams>, name: Text, root_id: Int }
 
 fn add_team(user: SignedIn<Text>, edit tx: Tx, new: NewTeam) -> Created<Team> {
   created = tx.execute_one<Int>("""
@@ -38,7 +39,9 @@ fn add_team(user: SignedIn<Text>, edit tx: Tx, new: NewTeam) -> Created<Team> {
   }
 
   member = access.add_team(user, edit tx, new.name)
-  Created(row.required(tx.one<Team>("select * from {member.team_row()}")))
+  team = row.required(tx.one<Team>("select * from {member.team_row()}"))
+  store.add_root(edit tx, member, team.root_id)
+  Created(team)
 }
 
 fn list_teams(user: SignedIn<Text>, paging: Paging) -> Page<Team> {

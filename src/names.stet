@@ -1,0 +1,26 @@
+// What entries may be called.
+import unicode
+
+const max_name_bytes = 255
+
+pub type Name = Text
+  where is_name(it),
+    "must be 1 to 255 bytes, with no slash or control character and no space at either end, and not . or .."
+
+fn is_name(text: Str) -> Bool {
+  1 <= text.size <= max_name_bytes
+    and text != "."
+    and text != ".."
+    and unicode.trim(text) == text
+    and text.char_list().all(char => not is_forbidden(char))
+}
+
+fn is_forbidden(char: Char) -> Bool { char is '/' | '\u{0}'..='\u{1f}' | '\u{7f}'..='\u{9f}' }
+
+// Two entries in one folder can't have the same key, so names that differ only in case, or in how
+// an accent was typed, count as one.
+pub fn key(name: Str) -> Text { unicode.name_key(name) }
+
+expect ["a", "résumé (2).pdf", "...", "é".repeat(127)].all(name => is_name(name))
+expect ["", ".", "..", "a/b", " a", "a ", "a\nb", "é".repeat(128)].all(name => not is_name(name))
+expect key("Café") == key("cafe\u{301}") and key("café") != key("cafe")

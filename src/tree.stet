@@ -1,0 +1,63 @@
+// The shape of a team's tree, as plain values. store.stet reads and writes it.
+import json { Json }
+import sql { Row }
+
+// How many names a path may have. The root is at depth 0.
+pub const max_depth = 100
+
+pub type Kind = folder | file
+pub Kind is Json
+pub Kind is Row
+
+pub data Entry is Row { id: Int, parent_id: Int?, kind: Kind, name: Text }
+
+// Where an entry is. Its lineage is the entry, then its parent, and so on up to the root.
+pub data Place { lineage: List<Entry> } where lineage.size > 0
+
+pub fn Place.entry(self) -> read Entry { @lineage[0] }
+pub fn Place.id(self) -> Int { @lineage[0].id }
+pub fn Place.depth(self) -> Int { @lineage.size - 1 }
+
+pub fn Place.path(self) -> Text {
+  "/" + @lineage[..@depth()].reversed().map(entry => entry.name).join("/")
+}
+
+pub fn Place.path_of_child(self, name: Str) -> Text {
+  if @depth() == 0 { "/{name}" } else { "{@path()}/{name}" }
+}
+
+// Some of a team's entries, by id, with everything that encloses them.
+pub data Excerpt { entries: Map<Int, Entry> }
+
+pub fn Excerpt.of(entries: [Entry]) -> Excerpt {
+  Excerpt { entries: Map.of(entries, entry => (entry.id, entry)) }
+}
+
+// An entry is live if its parents lead to the root.
+spec fn Excerpt.is_live(self, id: Int) -> Bool { @reaches_root(id, max_depth) }
+
+spec fn Excerpt.reaches_root(self, id: Int, levels: Int) -> Bool {
+  if levels < 0 { return false }
+  entry = @entries.get(id) else return false
+  parent_id = entry.parent_id else return true
+  @reaches_root(parent_id, levels - 1)
+}
+
+// Returns none if the entry isn't live.
+pub fn Excerpt.locate(self, id: Int) -> Place? {
+  claim terminates
+  claim (result is not none) == @is_live(id)
+  claim if result is some(place) { @entries.get(id) == some(place.lineage[0]) }
+
+  var lineage = List<Entry>(), at = id
+  while lineage.size <= max_depth {
+    invariant @is_live(id) == @reaches_root(at, max_depth - lineage.size)
+    invariant if lineage.is_empty() { at == id } else { @entries.get(id) == some(lineage[0]) }
+
+    entry = try @entries.get(at)
+    lineage.push(entry)
+    at = entry.parent_id else return Place { lineage }
+  }
+
+  panic("no entry is deeper than max_depth, or inside itself")
+}
