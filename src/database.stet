@@ -50,6 +50,9 @@ pub Migrations is db.Schema {
           kind text not null check (kind in ('folder', 'file')),
           name text not null,
           name_key text collate "C" not null,
+          bytes bigint not null default 0 check (bytes >= 0),
+          quota bigint check (quota is null or kind = 'folder'),
+          constraint within_quota check (bytes <= quota),
           unique (team_id, id),
           foreign key (team_id, parent_id) references entry (team_id, id),
           constraint one_name_per_folder unique (team_id, parent_id, name_key));
@@ -57,6 +60,15 @@ pub Migrations is db.Schema {
           add root_id bigint not null default nextval('entry_id_seq'),
           add entry_count bigint not null default 0,
           add foreign key (id, root_id) references entry (team_id, id) deferrable initially deferred
+        """,
+    ),
+    db_rules.always(
+      "usage_adds_up",
+      "entry",
+      """
+        kind <> 'folder' or bytes = (
+          select coalesce(sum(child.bytes), 0) from entry child
+          where child.team_id = entry.team_id and child.parent_id = entry.id)
         """,
     ),
   ]

@@ -1,24 +1,37 @@
-// The routes that add entries and show them.
+// The routes that add entries, show them, and set their sizes and quotas.
 import json { Json }
 import sql { Row }
 import server/db { Page, Tx }
 import server/http { Created }
 import server/row_ids { Id }
 import server/verbs { Verbs }
-import ./access { Entries, Member }
+import ./access { Admin, Entries, Member }
 import ./names { Name }
 import ./store { NewEntry }
 import ./teams { Paging }
-import ./tree { Entry, Kind, Place }
+import ./tree { ByteCount, Entry, Kind, Place }
 
 pub fn add_routes(edit router: http.Router<Text>) {
   router.change("POST /teams/:team/folders", add_folder)
+  router.change("POST /teams/:team/files", add_file)
   router.query("GET /teams/:team/entries/:id", show)
   router.query("GET /teams/:team/entries/:id/children", list_children)
+  router.change("PUT /teams/:team/entries/:id/size", resize)
+  router.change("PUT /teams/:team/entries/:id/quota", set_quota)
+  router.change("DELETE /teams/:team/entries/:id/quota", remove_quota)
 }
 
 // An entry as a client sees it. Fields that don't apply are left out.
-pub data View is Json { id: Id<Entries>, kind: Kind, name: Text, path: Text, parent_id: Int? }
+pub data View is Json {
+  id: Id<Entries>,
+  kind: Kind,
+  name: Text,
+  path: Text,
+  parent_id: Int?,
+  size: Int?,
+  usage: Int?,
+  quota: Int?,
+}
 
 pub fn View.at(entry: Entry, path: Str) -> View {
   View {
@@ -27,6 +40,9 @@ pub fn View.at(entry: Entry, path: Str) -> View {
     name: entry.name,
     path,
     parent_id: entry.parent_id,
+    size: if entry.kind is :file { entry.bytes } else { none },
+    usage: if entry.kind is :folder { entry.bytes } else { none },
+    quota: entry.quota,
   }
 }
 
@@ -39,7 +55,16 @@ fn add_folder(member: Member, edit tx: Tx, new: NewFolder) -> Created<View> {
   Created(View.of(store.add(edit tx, member, new.parent_id, folder)))
 }
 
-fn show(member: Member, edit tx: Tx, id: Int) -> View { View.of(store.find(edit tx, member, id)) }
+data NewFile is Json { parent_id: Int, name: Name, size: ByteCount }
+
+fn add_file(member: Member, edit tx: Tx, new: NewFile) -> Created<View> {
+  file = NewEntry { kind: :file, name: new.name, bytes: new.size }
+  Created(View.of(store.add(edit tx, member, new.parent_id, file)))
+}
+
+pub fn show(member: Member, edit tx: Tx, id: Int) -> View {
+  View.of(store.find(edit tx, member, id))
+}
 
 data Child is Row { entry: Entry, name_key: Text }
 
@@ -51,4 +76,28 @@ fn list_children(member: Member, edit tx: Tx, id: Int, paging: Paging) -> Page<V
     items: page.items.map(child => View.at(child.entry, folder.path_of_child(child.entry.name))),
     next: page.next,
   }
+}
+
+data NewSize is Json { size: ByteCount }
+
+fn resize(member: Member, edit tx: Tx, id: Int, new: NewSize) -> View {
+  file = store.find(edit tx, member, id)
+  store.resize(edit tx, member, file, new.size)
+  show(member, edit tx, id)
+}
+
+data NewQuota is Json { quota: ByteCount }
+
+fn set_quota(admin: Admin, edit tx: Tx, id: Int, new: NewQuota) -> View {
+  change_quota(admin, edit tx, id, new.quota)
+}
+
+fn remove_quota(admin: Admin, edit tx: Tx, id: Int) -> View {
+  change_quota(admin, edit tx, id, none)
+}
+
+fn change_quota(admin: Admin, edit tx: Tx, id: Int, quota: ByteCount?) -> View {
+  folder = store.find_folder(edit tx, admin.member, id)
+  store.set_quota(edit tx, admin, folder, quota)
+  show(admin.member, edit tx, folder.id())
 }

@@ -80,3 +80,23 @@ pub fn Team.nest(self, parent_id: Int, levels: Int) -> Int {
 }
 
 pub fn Team.path_of(self, id: Int) -> Text { @get("/entries/{id}").text_at("path") }
+
+pub fn Team.add_file(self, parent_id: Int, name: Str, size: Int) -> Reply {
+  @post("/files", placed(parent_id, name).put("size", size).finish())
+}
+
+pub fn Team.file(self, parent_id: Int, name: Str, size: Int) -> Int {
+  @add_file(parent_id, name, size).int_at("id")
+}
+
+pub fn Team.resize(self, id: Int, size: Int) -> Reply {
+  @put("/entries/{id}/size", json.object().put("size", size).finish())
+}
+
+pub fn Team.set_quota(self, id: Int, quota: Int) -> Reply {
+  @put("/entries/{id}/quota", json.object().put("quota", quota).finish())
+}
+
+pub fn Team.usages(self, ids: [Int]) -> List<Int> {
+  ids.map(id => @get("/entries/{id}").int_at("usage"))
+}

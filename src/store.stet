@@ -3,9 +3,10 @@
 import error
 import server/db { Tx }
 import server/row
-import ./access { Member }
+import ./access { Admin, Member }
 import ./names { Name }
-import ./tree { Entry, Excerpt, Kind, Place, max_depth }
+import ./quotas
+import ./tree { ByteCount, Entry, Excerpt, Kind, Place, max_depth }
 
 // ## Reading
 
@@ -69,23 +70,65 @@ fn count_new_entries(edit tx: Tx, member: Member, count: Int) {
   }
 }
 
+// Every change of usage goes through here, so every enclosing quota is asked.
+fn shift_bytes(edit tx: Tx, member: Member, bytes: ByteCount, from: [Entry], to: [Entry]) {
+  shift = quotas.shift(bytes, from, to) catch full {
+    fail error.conflict(
+      "folder {full.folder_id} has room for {full.room} more bytes, and this needs {bytes}",
+      code: "over_quota",
+    )
+  }
+
+  // The database adds up a folder's children whenever it's written, so don't write it for nothing.
+  if bytes == 0 { return }
+  entries = member.editable_entries()
+  tx.execute("update {entries} set bytes = bytes - {bytes} where id = any({shift.losing})")
+  tx.execute("update {entries} set bytes = bytes + {bytes} where id = any({shift.gaining})")
+}
+
 pub fn add_root(edit tx: Tx, member: Member, id: Int) {
   tx.execute("""
     insert into {member.editable_entries()} (id, kind, name, name_key) values ({id}, 'folder', '', '')
     """)
 }
 
-pub data NewEntry { kind: Kind, name: Name }
+pub data NewEntry { kind: Kind, name: Name, bytes: ByteCount = 0 }
 
 pub fn add(edit tx: Tx, member: Member, parent_id: Int, new: NewEntry) -> Place {
   folder = find_folder(edit tx, member, parent_id)
   check_name_is_free(edit tx, member, folder, new.name)
   check_depth(folder, 1)
   count_new_entries(edit tx, member, 1)
-  added = row.required(tx.execute_one<Entry>("""
-    insert into {member.editable_entries()} (parent_id, kind, name, name_key)
-    values ({folder.id()}, {new.kind}, {new.name}, {names.key(new.name)})
-    returning *
+  shift_bytes(edit tx, member, new.bytes, [], folder.lineage)
+  id = row.required(tx.execute_one<Int>("""
+    insert into {member.editable_entries()} (parent_id, kind, name, name_key, bytes)
+    values ({folder.id()}, {new.kind}, {new.name}, {names.key(new.name)}, {new.bytes})
+    returning id
     """))
-  Place { lineage: [added] + folder.lineage }
+  find(edit tx, member, id)
+}
+
+pub fn resize(edit tx: Tx, member: Member, file: Place, size: ByteCount) {
+  if file.entry().kind is not :file {
+    fail error.conflict("entry {file.id()} isn't a file", code: "not_a_file")
+  }
+
+  // The file is the first of its own lineage, so this changes its size too.
+  old_size = file.entry().bytes
+  if size >= old_size {
+    shift_bytes(edit tx, member, size - old_size, [], file.lineage)
+  } else {
+    shift_bytes(edit tx, member, old_size - size, file.lineage, [])
+  }
+}
+
+pub fn set_quota(edit tx: Tx, admin: Admin, folder: Place, quota: ByteCount?) {
+  usage = folder.entry().bytes
+  if quota is some(most) and most < usage {
+    fail error.conflict("the folder already holds {usage} bytes", code: "quota_below_usage")
+  }
+
+  tx.must_change(
+    "update {admin.member.editable_entries()} set quota = {quota} where id = {folder.id()}"
+  )
 }

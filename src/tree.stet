@@ -5,11 +5,22 @@ import sql { Row }
 // How many names a path may have. The root is at depth 0.
 pub const max_depth = 100
 
+// The largest size, usage or quota, which is the largest integer that JavaScript reads exactly.
+pub const max_bytes = (1 << 53) - 1
+pub type ByteCount = Int where 0 <= it <= max_bytes
+
 pub type Kind = folder | file
 pub Kind is Json
 pub Kind is Row
 
-pub data Entry is Row { id: Int, parent_id: Int?, kind: Kind, name: Text }
+pub data Entry is Row {
+  id: Int,
+  parent_id: Int?,
+  kind: Kind,
+  name: Text,
+  bytes: ByteCount,  // a file's size, or a folder's usage
+  quota: ByteCount?,
+}
 
 // Where an entry is. Its lineage is the entry, then its parent, and so on up to the root.
 pub data Place { lineage: List<Entry> } where lineage.size > 0
