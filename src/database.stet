@@ -71,5 +71,17 @@ pub Migrations is db.Schema {
           where child.team_id = entry.team_id and child.parent_id = entry.id)
         """,
     ),
+    db_rules.on_update(
+      "never_inside_itself",
+      "entry",
+      """
+        new.parent_id is not distinct from old.parent_id or not exists (
+          with recursive above (id) as (
+            select new.parent_id
+            union
+            select (select parent_id from entry where entry.id = above.id) from above)
+          select 1 from above where above.id = new.id)
+        """,
+    ),
   ]
 }

@@ -100,3 +100,14 @@ pub fn Team.set_quota(self, id: Int, quota: Int) -> Reply {
 pub fn Team.usages(self, ids: [Int]) -> List<Int> {
   ids.map(id => @get("/entries/{id}").int_at("usage"))
 }
+
+pub fn into(parent_id: Int) -> Text { json.object().put("parent_id", parent_id).finish() }
+
+pub fn Team.move(self, id: Int, parent_id: Int) -> Reply {
+  @post("/entries/{id}/move", into(parent_id))
+}
+
+// All that's stored of the teams and their trees, to show that a refused change left it alone.
+pub fn all_rows() -> Text {
+  "{test_db.rows("select * from team order by id")} {test_db.rows("select * from entry order by id")}"
+}

@@ -10,6 +10,7 @@ import server/db { Db }
 import server/http
 import ./access
 import ./accounts
+import ./branches
 import ./database
 import ./entries
 import ./teams
@@ -18,6 +19,7 @@ fn add_routes(edit router: http.Router<Text>) {
   accounts.add_routes(edit router)
   teams.add_routes(edit router)
   entries.add_routes(edit router)
+  branches.add_routes(edit router)
   router.health("/healthz", () => true)
 }
 

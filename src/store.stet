@@ -1,6 +1,7 @@
 // Reads and writes a team's tree. A change holds the team's lock (access.stet), so a Place that it
 // has read stays right until it writes.
 import error
+import sql { Row }
 import server/db { Tx }
 import server/row
 import ./access { Admin, Member }
@@ -42,10 +43,33 @@ pub fn child_named(edit tx: Tx, member: Member, folder: Place, name: Str) -> Ent
     """)
 }
 
+// An entry of a branch, and how many levels it is below the top.
+pub data InBranch is Row { entry: Entry, level: Int }
+
+// An entry and all that's beneath it.
+pub fn branch(member: Member, top_id: Int) -> sql.Rows<InBranch> {
+  """
+    with recursive branch as (
+      select entry.*, 0 as level from {member.entries()} where id = {top_id}
+      union all
+      select child.*, branch.level + 1 from branch,
+        lateral (select * from {member.entries()} where entry.parent_id = branch.id offset 0) child
+      where branch.kind = 'folder')
+    select * from branch
+    """
+}
+
+fn count_levels(edit tx: Tx, member: Member, top_id: Int) -> Int {
+  row.required(
+    tx.one<Int>("select coalesce(max(level) + 1, 0) from {branch(member, top_id)} branch")
+  )
+}
+
 // ## Checks
 
-fn check_name_is_free(edit tx: Tx, member: Member, folder: Place, name: Str) {
-  if child_named(edit tx, member, folder, name) is some(other) {
+// An entry that's already in the folder may keep its name, or change the case of it.
+fn check_name_is_free(edit tx: Tx, member: Member, folder: Place, name: Str, own_id: Int? = none) {
+  if child_named(edit tx, member, folder, name) is some(other) and own_id != other.id {
     fail error.conflict("entry {other.id} has that name in that folder", code: "name_taken")
   }
 }
@@ -131,4 +155,24 @@ pub fn set_quota(edit tx: Tx, admin: Admin, folder: Place, quota: ByteCount?) {
   tx.must_change(
     "update {admin.member.editable_entries()} set quota = {quota} where id = {folder.id()}"
   )
+}
+
+pub fn move(edit tx: Tx, member: Member, source: Place, folder: Place, name: Str) {
+  if folder.is_within(source.id()) {
+    fail error.conflict("a folder can't go inside itself", code: "inside_itself")
+  }
+
+  check_name_is_free(edit tx, member, folder, name, source.id())
+
+  // Measuring a branch reads all of it, so that's only done if it goes deeper.
+  if folder.depth() >= source.depth() {
+    check_depth(folder, count_levels(edit tx, member, source.id()))
+  }
+
+  shift_bytes(edit tx, member, source.entry().bytes, source.lineage[1..], folder.lineage)
+  tx.must_change("""
+    update {member.editable_entries()}
+    set parent_id = {folder.id()}, name = {name}, name_key = {names.key(name)}
+    where id = {source.id()}
+    """)
 }

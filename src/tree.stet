@@ -29,6 +29,8 @@ pub fn Place.entry(self) -> read Entry { @lineage[0] }
 pub fn Place.id(self) -> Int { @lineage[0].id }
 pub fn Place.depth(self) -> Int { @lineage.size - 1 }
 
+pub fn Place.is_within(self, id: Int) -> Bool { @lineage.any(entry => entry.id == id) }
+
 pub fn Place.path(self) -> Text {
   "/" + @lineage[..@depth()].reversed().map(entry => entry.name).join("/")
 }

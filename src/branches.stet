@@ -1,0 +1,27 @@
+// The routes that act on a whole branch: an entry, and all that's beneath it.
+import error
+import json { Json }
+import server/db { Tx }
+import server/http
+import server/verbs { Verbs }
+import ./access { Member }
+import ./entries { View }
+import ./names { Name }
+import ./store
+
+pub fn add_routes(edit router: http.Router<Text>) {
+  router.change("POST /teams/:team/entries/:id/move", move)
+}
+
+// Where a branch is to go. Each route has its own choice for a part that's left out.
+pub data Destination is Json { parent_id: Int? = none, name: Name? = none }
+
+// What's left out stays as it is, so this also renames.
+fn move(member: Member, edit tx: Tx, id: Int, to: Destination) -> View {
+  source = store.find(edit tx, member, id)
+  parent_id = source.entry().parent_id
+    else fail error.conflict("the root folder can't be moved or renamed", code: "is_root")
+  folder = store.find_folder(edit tx, member, to.parent_id else parent_id)
+  store.move(edit tx, member, source, folder, to.name else source.entry().name)
+  entries.show(member, edit tx, id)
+}
