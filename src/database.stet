@@ -47,12 +47,15 @@ pub Migrations is db.Schema {
           id bigserial primary key,
           team_id bigint not null references team,
           parent_id bigint,
-          kind text not null check (kind in ('folder', 'file')),
+          kind text not null check (kind in ('folder', 'file', 'shortcut')),
           name text not null,
           name_key text collate "C" not null,
           bytes bigint not null default 0 check (bytes >= 0),
           quota bigint check (quota is null or kind = 'folder'),
           constraint within_quota check (bytes <= quota),
+          target_id bigint check ((target_id is not null) = (kind = 'shortcut')),
+          constraint shortcuts_add_nothing check (kind <> 'shortcut' or bytes = 0),
+          constraint shortcuts_never_loop check (target_id < id),
           unique (team_id, id),
           foreign key (team_id, parent_id) references entry (team_id, id),
           constraint one_name_per_folder unique (team_id, parent_id, name_key));

@@ -31,6 +31,7 @@ pub data View is Json {
   size: Int?,
   usage: Int?,
   quota: Int?,
+  target_id: Int?,
 }
 
 pub fn View.at(entry: Entry, path: Str) -> View {
@@ -43,6 +44,7 @@ pub fn View.at(entry: Entry, path: Str) -> View {
     size: if entry.kind is :file { entry.bytes } else { none },
     usage: if entry.kind is :folder { entry.bytes } else { none },
     quota: entry.quota,
+    target_id: entry.target_id,
   }
 }
 

@@ -111,3 +111,13 @@ pub fn Team.move(self, id: Int, parent_id: Int) -> Reply {
 pub fn all_rows() -> Text {
   "{test_db.rows("select * from team order by id")} {test_db.rows("select * from entry order by id")}"
 }
+
+pub fn Team.add_shortcut(self, parent_id: Int, name: Str, target_id: Int) -> Reply {
+  @post("/shortcuts", placed(parent_id, name).put("target_id", target_id).finish())
+}
+
+pub fn Team.shortcut(self, parent_id: Int, name: Str, target_id: Int) -> Int {
+  @add_shortcut(parent_id, name, target_id).int_at("id")
+}
+
+pub fn Team.resolve(self, path: Str) -> Reply { @get("/resolve?path={path.percent_encode()}") }

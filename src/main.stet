@@ -13,6 +13,7 @@ import ./accounts
 import ./branches
 import ./database
 import ./entries
+import ./shortcuts
 import ./teams
 
 fn add_routes(edit router: http.Router<Text>) {
@@ -20,6 +21,7 @@ fn add_routes(edit router: http.Router<Text>) {
   teams.add_routes(edit router)
   entries.add_routes(edit router)
   branches.add_routes(edit router)
+  shortcuts.add_routes(edit router)
   router.health("/healthz", () => true)
 }
 
@@ -34,7 +36,12 @@ pub fn main() {
     fail config.invalid("OPERATOR_TOKEN", "it's under 16 bytes, so it could be guessed")
   }
 
-  http_config = http.Config { max_body: 65_536, staff_role: access.operator_rank }
+  // The longest path is 77 KB once it's percent-encoded.
+  http_config = http.Config {
+    max_body: 65_536,
+    max_header_bytes: 100_000,
+    staff_role: access.operator_rank,
+  }
 
   // Check the settings first, since a migration can't be undone.
   http_config.validate(host)

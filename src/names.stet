@@ -21,6 +21,13 @@ fn is_forbidden(char: Char) -> Bool { char is '/' | '\u{0}'..='\u{1f}' | '\u{7f}
 // an accent was typed, count as one.
 pub fn key(name: Str) -> Text { unicode.name_key(name) }
 
+// Returns none unless the path begins at the root and has only valid names. Spare slashes are
+// ignored.
+pub fn split_path(path: Str) -> List<Str>? {
+  steps = (try path.strip_prefix("/")).split('/').filter(step => not step.is_empty())
+  if steps.all(step => is_name(step)) { steps } else { none }
+}
+
 expect ["a", "résumé (2).pdf", "...", "é".repeat(127)].all(name => is_name(name))
 expect ["", ".", "..", "a/b", " a", "a ", "a\nb", "é".repeat(128)].all(name => not is_name(name))
 expect key("Café") == key("cafe\u{301}") and key("café") != key("cafe")

@@ -7,33 +7,53 @@ import server/row
 import ./access { Admin, Member }
 import ./names { Name }
 import ./quotas
-import ./tree { ByteCount, Entry, Excerpt, Kind, Place, max_depth }
+import ./tree { Arrival, ByteCount, Entry, Excerpt, Kind, Place, max_depth }
 
 // ## Reading
 
-// Loads these entries, and all that encloses them. Here and below, `lateral` with `offset 0` makes
-// Postgres take each step through an index, whatever it guesses about the size of the team.
+// Loads these entries, and all that encloses them or that they lead to. Here and below, `lateral`
+// with `offset 0` makes Postgres take each step through an index, whatever it guesses about the
+// size of the team.
 pub fn around(edit tx: Tx, member: Member, ids: [Int]) -> Excerpt {
   Excerpt.of(tx.all<Entry>("""
     with recursive found as (
       select * from {member.entries()} where id = any({ids})
       union
       select next.* from found,
-        lateral (select * from {member.entries()} where entry.id = found.parent_id offset 0) next)
+        lateral (
+          select * from {member.entries()}
+          where entry.id = any(array[found.parent_id, found.target_id]) offset 0) next)
     select * from found
     """))
 }
 
+fn not_live(id: Int) -> error.Error { error.not_found("there's no live entry {id}") }
+
+// If the entry is a shortcut, this finds the shortcut itself.
 pub fn find(edit tx: Tx, member: Member, id: Int) -> Place {
-  around(edit tx, member, [id]).locate(id) else fail error.not_found("there's no live entry {id}")
+  around(edit tx, member, [id]).locate(id) else fail not_live(id)
 }
 
-pub fn find_folder(edit tx: Tx, member: Member, id: Int) -> Place {
-  place = find(edit tx, member, id)
-  if place.entry().kind is not :folder {
-    fail error.conflict("entry {id} isn't a folder", code: "not_a_folder")
-  }
+pub fn find_root(edit tx: Tx, member: Member) -> Place {
+  id = row.required(tx.one<Int>("select root_id from {member.team_row()}"))
+  find(edit tx, member, id)
+}
 
+pub fn follow(edit tx: Tx, member: Member, id: Int) -> Arrival {
+  match around(edit tx, member, [id]).follow(id) {
+    :arrives(arrival) => arrival
+    :dead_end(end) if end == id => fail not_live(id)
+    :dead_end(end) => fail error.conflict(
+      "shortcut {id} leads nowhere, since entry {end} is gone",
+      code: "leads_nowhere",
+    )
+  }
+}
+
+// Wherever a request names a folder, it may name a shortcut to it.
+pub fn find_folder(edit tx: Tx, member: Member, id: Int) -> Place {
+  place = follow(edit tx, member, id).place
+  check_is_folder(place)
   place
 }
 
@@ -46,7 +66,7 @@ pub fn child_named(edit tx: Tx, member: Member, folder: Place, name: Str) -> Ent
 // An entry of a branch, and how many levels it is below the top.
 pub data InBranch is Row { entry: Entry, level: Int }
 
-// An entry and all that's beneath it.
+// An entry and all that's beneath it. This doesn't follow shortcuts.
 pub fn branch(member: Member, top_id: Int) -> sql.Rows<InBranch> {
   """
     with recursive branch as (
@@ -66,6 +86,12 @@ fn count_levels(edit tx: Tx, member: Member, top_id: Int) -> Int {
 }
 
 // ## Checks
+
+pub fn check_is_folder(place: Place) {
+  if place.entry().kind is not :folder {
+    fail error.conflict("entry {place.id()} isn't a folder", code: "not_a_folder")
+  }
+}
 
 // An entry that's already in the folder may keep its name, or change the case of it.
 fn check_name_is_free(edit tx: Tx, member: Member, folder: Place, name: Str, own_id: Int? = none) {
@@ -116,7 +142,7 @@ pub fn add_root(edit tx: Tx, member: Member, id: Int) {
     """)
 }
 
-pub data NewEntry { kind: Kind, name: Name, bytes: ByteCount = 0 }
+pub data NewEntry { kind: Kind, name: Name, bytes: ByteCount = 0, target_id: Int? = none }
 
 pub fn add(edit tx: Tx, member: Member, parent_id: Int, new: NewEntry) -> Place {
   folder = find_folder(edit tx, member, parent_id)
@@ -125,8 +151,8 @@ pub fn add(edit tx: Tx, member: Member, parent_id: Int, new: NewEntry) -> Place 
   count_new_entries(edit tx, member, 1)
   shift_bytes(edit tx, member, new.bytes, [], folder.lineage)
   id = row.required(tx.execute_one<Int>("""
-    insert into {member.editable_entries()} (parent_id, kind, name, name_key, bytes)
-    values ({folder.id()}, {new.kind}, {new.name}, {names.key(new.name)}, {new.bytes})
+    insert into {member.editable_entries()} (parent_id, kind, name, name_key, bytes, target_id)
+    values ({folder.id()}, {new.kind}, {new.name}, {names.key(new.name)}, {new.bytes}, {new.target_id})
     returning id
     """))
   find(edit tx, member, id)

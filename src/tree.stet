@@ -5,11 +5,14 @@ import sql { Row }
 // How many names a path may have. The root is at depth 0.
 pub const max_depth = 100
 
+// How many shortcuts may lead one to the next.
+pub const max_hops = 40
+
 // The largest size, usage or quota, which is the largest integer that JavaScript reads exactly.
 pub const max_bytes = (1 << 53) - 1
 pub type ByteCount = Int where 0 <= it <= max_bytes
 
-pub type Kind = folder | file
+pub type Kind = folder | file | shortcut
 pub Kind is Json
 pub Kind is Row
 
@@ -18,8 +21,9 @@ pub data Entry is Row {
   parent_id: Int?,
   kind: Kind,
   name: Text,
-  bytes: ByteCount,  // a file's size, or a folder's usage
+  bytes: ByteCount,  // a file's size, a folder's usage, or 0 for a shortcut
   quota: ByteCount?,
+  target_id: Int?,  // which only a shortcut has
 }
 
 // Where an entry is. Its lineage is the entry, then its parent, and so on up to the root.
@@ -39,7 +43,7 @@ pub fn Place.path_of_child(self, name: Str) -> Text {
   if @depth() == 0 { "/{name}" } else { "{@path()}/{name}" }
 }
 
-// Some of a team's entries, by id, with everything that encloses them.
+// Some of a team's entries, by id, with everything that encloses them or that they lead to.
 pub data Excerpt { entries: Map<Int, Entry> }
 
 pub fn Excerpt.of(entries: [Entry]) -> Excerpt {
@@ -73,4 +77,40 @@ pub fn Excerpt.locate(self, id: Int) -> Place? {
   }
 
   panic("no entry is deeper than max_depth, or inside itself")
+}
+
+pub data Arrival { place: Place, hops: Int }
+
+// `dead_end` has the id of the first entry on the way that isn't live.
+pub type Lead = arrives(Arrival) | dead_end(Int)
+
+// The entry that's reached after so many shortcuts, if each of those is live.
+spec fn Excerpt.after_hops(self, id: Int, hops: Int) -> Int? {
+  if hops <= 0 { return id }
+  before = @after_hops(id, hops - 1) else return none
+  entry = @entries.get(before) else return none
+  if @is_live(before) { entry.target_id } else { none }
+}
+
+// Follows shortcuts from an entry for as long as there are any. A file or a folder leads to itself.
+pub fn Excerpt.follow(self, id: Int) -> Lead {
+  claim terminates
+  claim match result {
+    :arrives(arrival) => @after_hops(id, arrival.hops) is some(end)
+      and @is_live(end)
+      and @entries.get(end) == some(arrival.place.lineage[0])
+      and arrival.place.lineage[0].target_id is none
+    :dead_end(end) => not @is_live(end)
+      and any hops in 0..=max_hops { @after_hops(id, hops) == some(end) }
+  }
+
+  var at = id
+  for hops in 0..=max_hops {
+    invariant @after_hops(id, hops) == some(at)
+
+    place = @locate(at) else return :dead_end(at)
+    at = place.entry().target_id else return :arrives(Arrival { place, hops })
+  }
+
+  panic("no chain of shortcuts is longer than max_hops")
 }

@@ -1,0 +1,51 @@
+// The routes that make shortcuts, and resolve paths through them.
+import error
+import json { Json }
+import server/db { Tx }
+import server/http { Created }
+import server/verbs { Verbs }
+import ./access { Member }
+import ./entries { View }
+import ./names { Name }
+import ./store { NewEntry }
+import ./tree { max_depth, max_hops }
+
+pub fn add_routes(edit router: http.Router<Text>) {
+  router.change("POST /teams/:team/shortcuts", add_shortcut)
+  router.query("GET /teams/:team/resolve", resolve)
+}
+
+data NewShortcut is Json { parent_id: Int, name: Name, target_id: Int }
+
+// A shortcut's target exists before it does, and never changes. So shortcuts can't form a loop, and
+// a chain of them never grows longer than it is here.
+fn add_shortcut(member: Member, edit tx: Tx, new: NewShortcut) -> Created<View> {
+  target = store.follow(edit tx, member, new.target_id)
+  store.check_is_folder(target.place)
+  if target.hops >= max_hops {
+    fail error.conflict("a chain may have at most {max_hops} shortcuts", code: "too_many_hops")
+  }
+
+  shortcut = NewEntry { kind: :shortcut, name: new.name, target_id: new.target_id }
+  Created(View.of(store.add(edit tx, member, new.parent_id, shortcut)))
+}
+
+data Lookup is http.Query { path: Text }
+
+// Replies with the file or the folder that the path ends at, whose own path has no shortcuts.
+fn resolve(member: Member, edit tx: Tx, lookup: Lookup) -> View {
+  steps = names.split_path(lookup.path)
+    else fail error.bad_request("a path begins with a slash, and has only valid names")
+  if steps.size > max_depth {
+    fail error.bad_request("a path may have at most {max_depth} names")
+  }
+
+  var place = store.find_root(edit tx, member)
+  for index, name in steps {
+    child = store.child_named(edit tx, member, place, name)
+      else fail error.not_found("name {index + 1} of the path wasn't found")
+    place = store.follow(edit tx, member, child.id).place
+  }
+
+  View.of(place)
+}
