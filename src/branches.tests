@@ -66,3 +66,57 @@ test "a move can't take the bottom of a branch too deep" {
     expect team.path_of(file).count("/") == 100
   })
 }
+
+test "a copy has all of the branch but its quotas, and counts against those around it" {
+  with_team(team => {
+    (branch, to) = (team.folder(team.root, "branch"), team.folder(team.root, "to"))
+    _ = team.file(team.folder(branch, "inner"), "a", 6)
+    _ = (team.set_quota(branch, 6), team.set_quota(to, 11))
+
+    copied = team.copy_to(branch, to)
+    expect copied.text_at("path") == "/to/branch" and not copied.contains("quota")
+    expect team.resolve("/to/branch/inner/a").int_at("size") == 6
+    expect team.usages([team.root, branch, to]) == [12, 6, 6]
+
+    before = all_rows()
+    expect is_conflict(team.copy_to(branch, to), "over_quota")
+    expect all_rows() == before
+  })
+}
+
+test "a copy is numbered if its name is taken, unless the name was asked for" {
+  with_team(team => {
+    file = team.file(team.root, "a.txt", 1)
+    for number in 2..=103 {
+      expect team.post("/entries/{file}/copy").text_at("path") == "/a ({number}).txt"
+    }
+
+    expect is_conflict(team.post("/entries/{file}/copy", named("a.txt")), "name_taken")
+    expect is_conflict(team.post("/entries/{team.root}/copy", named("root")), "is_root")
+  })
+}
+
+test "a branch can be copied into itself, as deep as a path allows" {
+  with_team(team => {
+    branch = team.folder(team.root, "branch")
+    bottom = team.nest(branch, 32)
+    _ = team.file(bottom, "a", 3)
+    expect team.copy_to(branch, bottom).int_at("usage") == 3
+    expect team.usages([team.root, branch, bottom]) == [6, 6, 6]
+    expect is_conflict(team.copy_to(branch, team.folder(bottom, "b")), "too_deep")
+  })
+}
+
+test "a copied shortcut leads into the copy, unless its target is outside the branch" {
+  with_team(team => {
+    (inner, outside) = (team.folder(team.root, "inner"), team.folder(team.root, "outside"))
+    branch = team.folder(team.root, "branch")
+    _ = (team.move(inner, branch), team.file(outside, "big", 100))
+    _ = team.shortcut(branch, "in", team.shortcut(inner, "self", inner))
+    _ = team.shortcut(branch, "out", outside)
+
+    expect team.post("/entries/{branch}/copy", named("twin")).int_at("usage") == 0
+    expect team.resolve("/twin/in").text_at("path") == "/twin/inner"
+    expect team.resolve("/twin/out").text_at("path") == "/outside"
+  })
+}

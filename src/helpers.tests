@@ -121,3 +121,7 @@ pub fn Team.shortcut(self, parent_id: Int, name: Str, target_id: Int) -> Int {
 }
 
 pub fn Team.resolve(self, path: Str) -> Reply { @get("/resolve?path={path.percent_encode()}") }
+
+pub fn Team.copy_to(self, id: Int, parent_id: Int) -> Reply {
+  @post("/entries/{id}/copy", into(parent_id))
+}

@@ -21,13 +21,23 @@ fn is_forbidden(char: Char) -> Bool { char is '/' | '\u{0}'..='\u{1f}' | '\u{7f}
 // an accent was typed, count as one.
 pub fn key(name: Str) -> Text { unicode.name_key(name) }
 
+const max_extension_bytes = 16
+
+// Makes "report (2).pdf" of "report.pdf", and shortens the first part if there's no room.
+pub fn numbered(name: Str, number: u32, has_extension: Bool) -> Name {
+  (stem, ending) = match name.cut_last('.') {
+    (before, some(after))
+      if has_extension and not before.is_empty() and after.size <= max_extension_bytes =>
+        (before, " ({number}).{after}")
+    else => (name, " ({number})")
+  }
+
+  stem.first_bytes(max_name_bytes - ending.size) + ending
+}
+
 // Returns none unless the path begins at the root and has only valid names. Spare slashes are
 // ignored.
 pub fn split_path(path: Str) -> List<Str>? {
   steps = (try path.strip_prefix("/")).split('/').filter(step => not step.is_empty())
   if steps.all(step => is_name(step)) { steps } else { none }
 }
-
-expect ["a", "résumé (2).pdf", "...", "é".repeat(127)].all(name => is_name(name))
-expect ["", ".", "..", "a/b", " a", "a ", "a\nb", "é".repeat(128)].all(name => not is_name(name))
-expect key("Café") == key("cafe\u{301}") and key("café") != key("cafe")

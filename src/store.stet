@@ -5,6 +5,7 @@ import sql { Row }
 import server/db { Tx }
 import server/row
 import ./access { Admin, Member }
+import ./copies { Outline }
 import ./names { Name }
 import ./quotas
 import ./tree { Arrival, ByteCount, Entry, Excerpt, Kind, Place, max_depth }
@@ -61,6 +62,26 @@ pub fn child_named(edit tx: Tx, member: Member, folder: Place, name: Str) -> Ent
   tx.one<Entry>("""
     select * from {member.entries()} where parent_id = {folder.id()} and name_key = {names.key(name)}
     """)
+}
+
+// The entry's own name if that's free in the folder, and otherwise the first numbered one that is.
+pub fn free_name(edit tx: Tx, member: Member, folder: Place, entry: Entry) -> Text {
+  if child_named(edit tx, member, folder, entry.name) is none { return entry.name }
+
+  batch_size = 100
+  for first in 2..=max_entries + 1 by batch_size {
+    candidates = List.filled_by(
+      batch_size,
+      i => names.numbered(entry.name, u32(first + i), entry.kind is :file),
+    )
+    keys = candidates.map(name => names.key(name))
+    taken = tx.all<Text>("""
+      select name_key from {member.entries()} where parent_id = {folder.id()} and name_key = any({keys})
+      """)
+    if keys.find_where(key => not taken.has(key)) is some(at) { return candidates[at] }
+  }
+
+  panic("a folder has at most max_entries children")
 }
 
 // An entry of a branch, and how many levels it is below the top.
@@ -201,4 +222,38 @@ pub fn move(edit tx: Tx, member: Member, source: Place, folder: Place, name: Str
     set parent_id = {folder.id()}, name = {name}, name_key = {names.key(name)}
     where id = {source.id()}
     """)
+}
+
+// The folder may be inside the branch, which is copied as it was beforehand. Quotas aren't copied.
+pub fn copy_branch(edit tx: Tx, member: Member, source: Place, folder: Place, name: Str) -> Place {
+  check_name_is_free(edit tx, member, folder, name)
+  check_depth(folder, count_levels(edit tx, member, source.id()))
+  originals = tx.all<Outline>(
+    "select id, parent_id, target_id, bytes from {branch(member, source.id())} branch order by id"
+  )
+  count_new_entries(edit tx, member, originals.size)
+  shift_bytes(edit tx, member, source.entry().bytes, [], folder.lineage)
+
+  new_ids = tx.execute_all<Int>(
+    "select nextval('entry_id_seq') as id from generate_series(1, {originals.size}) order by id"
+  )
+  outlines = copies.of_branch(originals, new_ids, source.id(), folder.id())
+  tx.execute("""
+    insert into {member.editable_entries()} (id, parent_id, target_id, bytes, kind, name, name_key)
+    select new.id, new.parent_id, new.target_id, new.bytes, original.kind,
+      case when original.id = {source.id()} then {name} else original.name end,
+      case when original.id = {source.id()} then {names.key(name)} else original.name_key end
+    from unnest(
+        {originals.map(original => original.id)}::bigint[],
+        {new_ids}::bigint[],
+        {outlines.map(outline => outline.parent_id)}::bigint[],
+        {outlines.map(outline => outline.target_id)}::bigint[],
+        {outlines.map(outline => Int(outline.bytes))}::bigint[]
+      ) as new (original_id, id, parent_id, target_id, bytes),
+      lateral (select * from {member.entries()} where entry.id = new.original_id offset 0) original
+    """)
+
+  top = originals.find_where(original => original.id == source.id())
+    else panic("a branch has its top")
+  find(edit tx, member, new_ids[top])
 }
