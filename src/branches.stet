@@ -8,7 +8,6 @@ import ./access { Member }
 import ./entries { View }
 import ./names { Name }
 import ./store
-import ./tree { Place }
 
 pub fn add_routes(edit router: http.Router<Text>) {
   router.change("POST /teams/:team/entries/:id/move", move)
@@ -18,15 +17,14 @@ pub fn add_routes(edit router: http.Router<Text>) {
 // Where a branch is to go. Each route has its own choice for a part that's left out.
 pub data Destination is Json { parent_id: Int? = none, name: Name? = none }
 
-pub fn parent_of(branch: Place) -> Int {
-  branch.entry().parent_id
-    else fail error.conflict("that can't be done to the root folder", code: "is_root")
+pub fn is_root() -> error.Error {
+  error.conflict("that can't be done to the root folder", code: "is_root")
 }
 
 // What's left out stays as it is, so this also renames.
 fn move(member: Member, edit tx: Tx, id: Int, to: Destination) -> View {
   source = store.find(edit tx, member, id)
-  parent_id = parent_of(source)
+  parent_id = source.entry().parent_id else fail is_root()
   folder = store.find_folder(edit tx, member, to.parent_id else parent_id)
   store.move(edit tx, member, source, folder, to.name else source.entry().name)
   entries.show(member, edit tx, id)
@@ -35,7 +33,7 @@ fn move(member: Member, edit tx: Tx, id: Int, to: Destination) -> View {
 // By default the copy goes beside the original, and gets a number if its name is taken.
 fn copy_branch(member: Member, edit tx: Tx, id: Int, to: Destination) -> Created<View> {
   source = store.find(edit tx, member, id)
-  parent_id = parent_of(source)
+  parent_id = source.entry().parent_id else fail is_root()
   folder = store.find_folder(edit tx, member, to.parent_id else parent_id)
   name = to.name else store.free_name(edit tx, member, folder, source.entry())
   Created(View.of(store.copy_branch(edit tx, member, source, folder, name)))

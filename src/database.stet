@@ -56,9 +56,18 @@ pub Migrations is db.Schema {
           target_id bigint check ((target_id is not null) = (kind = 'shortcut')),
           constraint shortcuts_add_nothing check (kind <> 'shortcut' or bytes = 0),
           constraint shortcuts_never_loop check (target_id < id),
+          trashed_at timestamptz,
+          trashed_by text,
+          old_path text,
+          old_folder_ids bigint[],
+          check (num_nulls(trashed_at, trashed_by, old_path, old_folder_ids) in (0, 4)),
+          constraint trash_is_cut_off check (trashed_at is null or parent_id is null),
           unique (team_id, id),
           foreign key (team_id, parent_id) references entry (team_id, id),
           constraint one_name_per_folder unique (team_id, parent_id, name_key));
+        create unique index one_root_per_team on entry (team_id)
+          where parent_id is null and trashed_at is null;
+        create index entry_in_trash on entry (team_id, trashed_at, id) where trashed_at is not null;
         alter table team
           add root_id bigint not null default nextval('entry_id_seq'),
           add entry_count bigint not null default 0,

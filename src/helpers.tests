@@ -125,3 +125,6 @@ pub fn Team.resolve(self, path: Str) -> Reply { @get("/resolve?path={path.percen
 pub fn Team.copy_to(self, id: Int, parent_id: Int) -> Reply {
   @post("/entries/{id}/copy", into(parent_id))
 }
+
+pub fn Team.trash(self, id: Int) -> Reply { @post("/entries/{id}/trash") }
+pub fn Team.restore(self, id: Int) -> Reply { @post("/trash/{id}/restore") }

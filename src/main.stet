@@ -15,6 +15,7 @@ import ./database
 import ./entries
 import ./shortcuts
 import ./teams
+import ./trash
 
 fn add_routes(edit router: http.Router<Text>) {
   accounts.add_routes(edit router)
@@ -22,6 +23,7 @@ fn add_routes(edit router: http.Router<Text>) {
   entries.add_routes(edit router)
   branches.add_routes(edit router)
   shortcuts.add_routes(edit router)
+  trash.add_routes(edit router)
   router.health("/healthz", () => true)
 }
 

@@ -58,6 +58,14 @@ pub fn find_folder(edit tx: Tx, member: Member, id: Int) -> Place {
   place
 }
 
+// The top of a trashed branch, and the folders that enclosed it, innermost first.
+pub data Trashed is Row { entry: Entry, old_folder_ids: List<Int> }
+
+pub fn find_trashed(edit tx: Tx, member: Member, id: Int) -> Trashed {
+  tx.one<Trashed>("select * from {member.entries()} where id = {id} and old_folder_ids is not null")
+    else fail error.not_found("there's no entry {id} in the trash")
+}
+
 pub fn child_named(edit tx: Tx, member: Member, folder: Place, name: Str) -> Entry? {
   tx.one<Entry>("""
     select * from {member.entries()} where parent_id = {folder.id()} and name_key = {names.key(name)}
@@ -209,19 +217,47 @@ pub fn move(edit tx: Tx, member: Member, source: Place, folder: Place, name: Str
     fail error.conflict("a folder can't go inside itself", code: "inside_itself")
   }
 
-  check_name_is_free(edit tx, member, folder, name, source.id())
+  attach(edit tx, member, source.entry(), source.lineage[1..], folder, name)
+}
+
+pub fn restore(edit tx: Tx, member: Member, item: Trashed, folder: Place, name: Str) {
+  attach(edit tx, member, item.entry, [], folder, name)
+}
+
+// Puts a branch in a folder. `from` is the folders that enclose it now, and is empty in the trash.
+fn attach(edit tx: Tx, member: Member, top: Entry, from: [Entry], folder: Place, name: Str) {
+  check_name_is_free(edit tx, member, folder, name, top.id)
 
   // Measuring a branch reads all of it, so that's only done if it goes deeper.
-  if folder.depth() >= source.depth() {
-    check_depth(folder, count_levels(edit tx, member, source.id()))
-  }
+  if folder.lineage.size > from.size { check_depth(folder, count_levels(edit tx, member, top.id)) }
 
-  shift_bytes(edit tx, member, source.entry().bytes, source.lineage[1..], folder.lineage)
+  shift_bytes(edit tx, member, top.bytes, from, folder.lineage)
   tx.must_change("""
     update {member.editable_entries()}
-    set parent_id = {folder.id()}, name = {name}, name_key = {names.key(name)}
+    set parent_id = {folder.id()}, name = {name}, name_key = {names.key(name)},
+      trashed_at = null, trashed_by = null, old_path = null, old_folder_ids = null
+    where id = {top.id}
+    """)
+}
+
+pub fn trash(edit tx: Tx, member: Member, source: Place) {
+  folders = source.lineage[1..]
+  shift_bytes(edit tx, member, source.entry().bytes, folders, [])
+  tx.must_change("""
+    update {member.editable_entries()}
+    set parent_id = null, trashed_at = now(), trashed_by = {member.account},
+      old_path = {source.path()}, old_folder_ids = {folders.map(folder => folder.id)}::bigint[]
     where id = {source.id()}
     """)
+}
+
+pub fn purge(edit tx: Tx, admin: Admin, item: Trashed) {
+  member = admin.member
+  count = tx.execute_and_count("""
+    delete from {member.editable_entries()}
+    where id = any(array(select branch.id from {branch(member, item.entry.id)} branch))
+    """)
+  tx.must_change("update {member.team_row()} set entry_count = entry_count - {count}")
 }
 
 // The folder may be inside the branch, which is copied as it was beforehand. Quotas aren't copied.

@@ -23,7 +23,8 @@ pub data Entry is Row {
   name: Text,
   bytes: ByteCount,  // a file's size, a folder's usage, or 0 for a shortcut
   quota: ByteCount?,
-  target_id: Int?,  // which only a shortcut has
+  target_id: Int?,      // which only a shortcut has
+  trashed_at: Moment?,  // which only the top of a trashed branch has, in place of a parent
 }
 
 // Where an entry is. Its lineage is the entry, then its parent, and so on up to the root.
@@ -50,12 +51,13 @@ pub fn Excerpt.of(entries: [Entry]) -> Excerpt {
   Excerpt { entries: Map.of(entries, entry => (entry.id, entry)) }
 }
 
-// An entry is live if its parents lead to the root.
+// An entry is live if its parents lead to the root, and not to the top of a trashed branch.
 spec fn Excerpt.is_live(self, id: Int) -> Bool { @reaches_root(id, max_depth) }
 
 spec fn Excerpt.reaches_root(self, id: Int, levels: Int) -> Bool {
   if levels < 0 { return false }
   entry = @entries.get(id) else return false
+  if entry.trashed_at is not none { return false }
   parent_id = entry.parent_id else return true
   @reaches_root(parent_id, levels - 1)
 }
@@ -65,6 +67,9 @@ pub fn Excerpt.locate(self, id: Int) -> Place? {
   claim terminates
   claim (result is not none) == @is_live(id)
   claim if result is some(place) { @entries.get(id) == some(place.lineage[0]) }
+  claim if result is some(place) {
+    every entry in place.lineage { entry.trashed_at is none }
+  }
 
   var lineage = List<Entry>(), at = id
   while lineage.size <= max_depth {
@@ -72,11 +77,31 @@ pub fn Excerpt.locate(self, id: Int) -> Place? {
     invariant if lineage.is_empty() { at == id } else { @entries.get(id) == some(lineage[0]) }
 
     entry = try @entries.get(at)
+    if entry.trashed_at is not none { return none }
     lineage.push(entry)
     at = entry.parent_id else return Place { lineage }
   }
 
   panic("no entry is deeper than max_depth, or inside itself")
+}
+
+// Where a trashed branch belongs now, given the folders that enclosed it, innermost first.
+pub fn Excerpt.home_for(self, old_folder_ids: [Int]) -> Place? {
+  claim match old_folder_ids.find_where(id => @is_live(id)) {
+    some(at) => result is some(home) and @entries.get(old_folder_ids[at]) == some(home.lineage[0])
+    none => result is none
+  }
+
+  // The harm: a restored branch lands in the trash.
+  claim if result is some(home) {
+    every folder in home.lineage { folder.trashed_at is none }
+  }
+
+  for id in old_folder_ids {
+    if @locate(id) is some(place) { return place }
+  }
+
+  none
 }
 
 pub data Arrival { place: Place, hops: Int }
