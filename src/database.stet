@@ -67,6 +67,7 @@ pub Migrations is db.Schema {
           constraint one_name_per_folder unique (team_id, parent_id, name_key));
         create unique index one_root_per_team on entry (team_id)
           where parent_id is null and trashed_at is null;
+        create index entry_by_target on entry (team_id, target_id) where target_id is not null;
         create index entry_in_trash on entry (team_id, trashed_at, id) where trashed_at is not null;
         alter table team
           add root_id bigint not null default nextval('entry_id_seq'),

@@ -13,6 +13,7 @@ import ./accounts
 import ./branches
 import ./database
 import ./entries
+import ./reports
 import ./shortcuts
 import ./teams
 import ./trash
@@ -24,6 +25,7 @@ fn add_routes(edit router: http.Router<Text>) {
   branches.add_routes(edit router)
   shortcuts.add_routes(edit router)
   trash.add_routes(edit router)
+  reports.add_routes(edit router)
   router.health("/healthz", () => true)
 }
 

@@ -57,6 +57,17 @@ pub fn shift(bytes: ByteCount, from: [Entry], to: [Entry]) -> Shift {
   Shift { losing: ids_only_in(from, to), gaining: ids_only_in(to, from) }
 }
 
+// The folder of a lineage that has the least room, which is as much as can be added to the first.
+pub fn tightest(lineage: [Entry]) -> Entry {
+  require lineage.size > 0
+  claim lineage.has(result)
+  claim every bytes: Int {
+    (bytes <= room_in(result)) == every folder in lineage { can_hold(folder, folder.bytes + bytes) }
+  }
+
+  lineage.min_by(folder => room_in(folder)) else panic("the lineage isn't empty")
+}
+
 fn has_id(lineage: [Entry], id: Int) -> Bool { lineage.any(entry => entry.id == id) }
 
 fn ids_only_in(lineage: [Entry], other: [Entry]) -> List<Int> {

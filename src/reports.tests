@@ -1,0 +1,68 @@
+import keys
+import server/scenarios { Reply }
+import ./helpers { test_keys, with_team }
+
+with scenarios
+with Keys, keys.KeyChecks = test_keys()
+
+fn texts(reply: Reply, list: Str, field: Str) -> List<Text> {
+  List.filled_by(reply.int_at("{list}.size"), i => reply.text_at("{list}.{i}.{field}"))
+}
+
+test "the usage report names the largest live things, and the quota that binds" {
+  with_team(team => {
+    outer = team.folder(team.root, "outer")
+    folder = team.folder(outer, "folder")
+    videos = team.folder(folder, "videos")
+    _ = (team.file(videos, "a", 40), team.file(videos, "b", 20), team.file(folder, "c", 30))
+    _ = (team.file(outer, "beside", 500), team.shortcut(folder, "up", outer))
+    _ = team.trash(team.file(videos, "gone", 99))
+    expect not team.get("/entries/{folder}/usage").contains("limited_by")
+
+    _ = (team.set_quota(folder, 200), team.set_quota(outer, 600))
+    report = team.get("/entries/{folder}/usage")
+    expect report.int_at("folder.usage") == 90 and report.int_at("room") == 10
+    expect report.text_at("limited_by.path") == "/outer"
+    expect texts(report, "largest_children", "name") == ["videos", "c"]
+    expect texts(report, "largest_files", "path")
+      == ["/outer/folder/videos/a", "/outer/folder/c", "/outer/folder/videos/b"]
+    expect texts(team.get("/entries/{folder}/usage?limit=1"), "largest_files", "name") == ["a"]
+  })
+}
+
+test "broken shortcuts are listed with why, until a restore mends them" {
+  with_team(team => {
+    (outer, doomed) = (team.folder(team.root, "outer"), team.folder(team.root, "doomed"))
+    inner = team.folder(outer, "inner")
+    direct = team.shortcut(team.root, "direct", inner)
+    _ = team.shortcut(team.root, "chained", direct)
+    _ = team.shortcut(team.root, "lost", doomed)
+    stepping_stone = team.shortcut(outer, "stepping stone", team.root)
+    _ = team.shortcut(team.root, "over the stone", stepping_stone)
+    _ = (team.shortcut(team.root, "sound", team.root), team.shortcut(outer, "trashed too", inner))
+    expect team.get("/broken-shortcuts").int_at("items.size") == 0
+
+    _ = (team.trash(outer), team.trash(doomed), team.delete("/trash/{doomed}"))
+    report = team.get("/broken-shortcuts")
+    expect texts(report, "items", "shortcut.name")
+      == ["direct", "chained", "lost", "over the stone"]
+    expect texts(report, "items", "reason") == ["trashed", "trashed", "purged", "trashed"]
+    expect List.filled_by(4, i => report.int_at("items.{i}.dead_end_id"))
+      == [inner, inner, doomed, stepping_stone]
+
+    next = team.get("/broken-shortcuts?limit=3").text_at("next")
+    expect texts(team.get("/broken-shortcuts?after={next}"), "items", "shortcut.name")
+      == ["over the stone"]
+
+    _ = team.restore(outer)
+    expect texts(team.get("/broken-shortcuts"), "items", "shortcut.name") == ["lost"]
+  })
+}
+
+test "the reports are for owners" {
+  with_team(team => {
+    admin = team.joined_by("bo", "admin")
+    expect admin.get("/entries/{team.root}/usage").status() == 403
+    expect admin.get("/broken-shortcuts").status() == 403
+  })
+}
