@@ -9,9 +9,14 @@ import ./entries { View }
 import ./names { Name }
 import ./store
 
+// Copying or purging the largest branch takes some ten seconds on a quiet machine.
+pub const rewrites_a_branch = http.Options { time_limit: 3m, cpu: 1s }
+
 pub fn add_routes(edit router: http.Router<Text>) {
   router.change("POST /teams/:team/entries/:id/move", move)
-  router.change("POST /teams/:team/entries/:id/copy", copy_branch)
+  router.with(rewrites_a_branch, group => {
+    group.change("POST /teams/:team/entries/:id/copy", copy_branch)
+  })
 }
 
 // Where a branch is to go. Each route has its own choice for a part that's left out.

@@ -40,6 +40,9 @@ pub Migrations is db.Schema {
       "exists (select 1 from membership where team_id = team.id and role = 'owner')",
       message: "a team has to keep an owner",
     ),
+    // No index of live entries begins with team_id. If one did, Postgres would use it to scan the
+    // whole of a team that has grown since its statistics were gathered, at each step of a walk.
+    // target_id has no foreign key, since a shortcut outlives a target that's purged.
     db.step(
       "create_entry",
       """
@@ -62,17 +65,17 @@ pub Migrations is db.Schema {
           old_folder_ids bigint[],
           check (num_nulls(trashed_at, trashed_by, old_path, old_folder_ids) in (0, 4)),
           constraint trash_is_cut_off check (trashed_at is null or parent_id is null),
-          unique (team_id, id),
-          foreign key (team_id, parent_id) references entry (team_id, id),
-          constraint one_name_per_folder unique (team_id, parent_id, name_key));
+          unique (id, team_id),
+          foreign key (parent_id, team_id) references entry (id, team_id),
+          constraint one_name_per_folder unique (parent_id, team_id, name_key));
         create unique index one_root_per_team on entry (team_id)
           where parent_id is null and trashed_at is null;
-        create index entry_by_target on entry (team_id, target_id) where target_id is not null;
+        create index entry_by_target on entry (target_id, team_id) where target_id is not null;
         create index entry_in_trash on entry (team_id, trashed_at, id) where trashed_at is not null;
         alter table team
           add root_id bigint not null default nextval('entry_id_seq'),
           add entry_count bigint not null default 0,
-          add foreign key (id, root_id) references entry (team_id, id) deferrable initially deferred
+          add foreign key (root_id, id) references entry (id, team_id) deferrable initially deferred
         """,
     ),
     db_rules.always(

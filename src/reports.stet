@@ -13,7 +13,11 @@ import ./tree { Entry, Excerpt, Place }
 
 pub fn add_routes(edit router: http.Router<Text>) {
   router.query("GET /teams/:team/entries/:id/usage", explain_usage)
-  router.query("GET /teams/:team/broken-shortcuts", list_broken_shortcuts)
+
+  // The chains of one page's shortcuts may pass through all of a team's entries.
+  router.with(http.Options { cpu: 1s }, group => {
+    group.query("GET /teams/:team/broken-shortcuts", list_broken_shortcuts)
+  })
 }
 
 fn live_view(excerpt: Excerpt, id: Int) -> View {

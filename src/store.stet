@@ -84,7 +84,10 @@ pub fn free_name(edit tx: Tx, member: Member, folder: Place, entry: Entry) -> Te
     )
     keys = candidates.map(name => names.key(name))
     taken = tx.all<Text>("""
-      select name_key from {member.entries()} where parent_id = {folder.id()} and name_key = any({keys})
+      select wanted.key from unnest({keys}::text[]) as wanted (key),
+        lateral (
+          select 1 from {member.entries()}
+          where entry.parent_id = {folder.id()} and entry.name_key = wanted.key offset 0) holder
       """)
     if keys.find_where(key => not taken.has(key)) is some(at) { return candidates[at] }
   }

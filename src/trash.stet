@@ -20,7 +20,10 @@ pub fn add_routes(edit router: http.Router<Text>) {
   router.change("POST /teams/:team/entries/:id/trash", trash)
   router.query("GET /teams/:team/trash", list_trash)
   router.change("POST /teams/:team/trash/:id/restore", restore)
-  router.change("DELETE /teams/:team/trash/:id", purge)
+  router.with(
+    branches.rewrites_a_branch,
+    group => group.change("DELETE /teams/:team/trash/:id", purge),
+  )
 }
 
 // `bytes` is what a restore would bring back.

@@ -1,0 +1,64 @@
+#!/usr/bin/env python3
+"""Runs the built server on full teams of the shapes that cost it most. It takes over a minute, and
+needs psql, with PROGRAM, PORT and DATABASE_URL set as for the scripts in test/."""
+import os, subprocess, sys
+
+sys.path.insert(0, os.path.join(os.path.dirname(os.path.abspath(__file__)), "..", "test"))
+from service import MAX_DEPTH, MAX_ENTRIES, Team, run
+
+
+def seed(team, statements):
+    """Adds rows directly, for shapes that would take too many requests."""
+    count = f"(select count(*) - 1 from entry where team_id = {team.id})"
+    script = f"{statements}; update team set entry_count = {count} where id = {team.id}"
+    subprocess.run(["psql", "-q", os.environ["DATABASE_URL"], "-c", script], check=True)
+
+
+def widest_folder():
+    team, files = Team("wide"), MAX_ENTRIES // 2 - 2
+    wide = team.add("folders", team.root, "wide")
+    seed(team, f"""
+        insert into entry (team_id, parent_id, kind, name, name_key, bytes)
+        select {team.id}, {wide}, 'file', 'a (' || n || ')', 'a (' || n || ')', 1
+        from generate_series(2, {files} + 1) n;
+        update entry set bytes = {files} where id in ({wide}, {team.root})""")
+    twin = team.send(201, "POST", f"/entries/{wide}/copy", {})["id"]
+
+    file = team.add("files", wide, "a", size=1)
+    assert team.send(201, "POST", f"/entries/{file}/copy", {})["name"] == f"a ({files + 2})"
+    assert team.send(409, "POST", f"/entries/{file}/copy", {"name": "b"})["code"] == "too_many_entries"
+    assert len(team.send(200, "GET", f"/entries/{wide}/children")["items"]) == 100
+    assert team.send(200, "GET", f"/entries/{wide}/usage")["folder"]["usage"] == files + 2
+
+    # The trash counts toward the limit until it's purged.
+    team.send(204, "POST", f"/entries/{twin}/trash")
+    team.send(409, "POST", f"/entries/{file}/copy", {"name": "b"})
+    team.send(204, "DELETE", f"/trash/{twin}")
+    team.send(201, "POST", f"/entries/{file}/copy", {"name": "b"})
+
+
+def most_scattered_shortcuts():
+    """A page of broken shortcuts, whose chains between them pass through nearly the whole team."""
+    team, first, chains, hops = Team("scattered"), 10**12, 100, 19
+    size = MAX_DEPTH * hops
+    seed(team, f"""
+        insert into entry (id, team_id, parent_id, kind, name, name_key, target_id)
+        select {first} + n, {team.id},
+          case when n % {MAX_DEPTH} = 0 then {team.root} else {first} + n - 1 end,
+          case when is_last then 'shortcut' else 'folder' end, name, name,
+          case when is_last and n % {size} < {MAX_DEPTH} then 0
+            when is_last then {first} + n - {MAX_DEPTH} end
+        from generate_series(0, {chains * size - 1}) n,
+          lateral (select n % {MAX_DEPTH} = {MAX_DEPTH - 1} as is_last, lpad(n::text, 255, 'x') as name) more;
+        insert into entry (id, team_id, parent_id, kind, name, name_key, target_id)
+        select {2 * first} + n, {team.id}, {team.root}, 'shortcut', n, n, {first} + n * {size} - 1
+        from generate_series(1, {chains}) n""")
+    after = ""
+    for _ in range(hops + 1):
+        page = team.send(200, "GET", f"/broken-shortcuts?after={after}")
+        assert len(page["items"]) == chains
+        after = page.get("next")
+    assert after is None
+
+
+run(widest_folder, most_scattered_shortcuts)

@@ -1,0 +1,56 @@
+#!/usr/bin/env python3
+"""Runs the built server at its limits: the longest paths, and a team that's nearly full."""
+from service import MAX_DEPTH, MAX_HOPS, Team, run
+
+
+def longest_paths():
+    team, name = Team("deep"), "語" * 85
+    parent = team.root
+    for _ in range(MAX_DEPTH - 1):
+        parent = team.add("folders", parent, name)
+    file = team.add("files", parent, name, size=1)
+    assert team.resolve([name] * MAX_DEPTH)["id"] == file
+
+    # Each name of this path is the longest chain of shortcuts, and they're all at the bottom.
+    target = parent
+    for hop in range(1, MAX_HOPS):
+        target = team.add("shortcuts", parent, f"hop {hop}", target_id=target)
+    for folder in [team.root, parent]:
+        team.add("shortcuts", folder, "far", target_id=target)
+    assert team.resolve(["far"] * MAX_DEPTH)["id"] == parent
+
+    team.send(204, "POST", f"/entries/{file}/trash")
+    team.send(200, "POST", f"/trash/{file}/restore", {})
+    assert team.usage(team.root) == 1
+
+
+def fullest_team():
+    team = Team("full")
+    top, target = team.add("folders", team.root, "top"), team.add("folders", team.root, "target")
+
+    # Copying a branch into itself doubles it, so these 6 entries become 98,304.
+    for letter in "abcd":
+        team.add("files", top, letter * 255, size=1)
+    team.add("shortcuts", top, "link", target_id=target)
+    for _ in range(14):
+        team.send(201, "POST", f"/entries/{top}/copy", {"parent_id": top})
+    files = 4 << 14
+    twin = team.send(201, "POST", f"/entries/{top}/copy", {})["id"]
+    assert team.usage(team.root) == 2 * files
+    assert team.send(409, "POST", f"/entries/{top}/copy", {})["code"] == "too_many_entries"
+
+    team.send(200, "POST", f"/entries/{twin}/move", {"parent_id": top, "name": "twin"})
+    report = team.send(200, "GET", f"/entries/{team.root}/usage?limit=100")
+    assert len(report["largest_files"]) == 100
+    assert team.send(200, "GET", "/broken-shortcuts")["items"] == []
+    team.send(204, "POST", f"/entries/{target}/trash")
+    assert len(team.send(200, "GET", "/broken-shortcuts")["items"]) == 100
+
+    team.send(204, "POST", f"/entries/{top}/trash")
+    assert team.usage(team.root) == 0
+    assert team.send(200, "POST", f"/trash/{top}/restore", {})["usage"] == 2 * files
+    team.send(204, "POST", f"/entries/{top}/trash")
+    team.send(204, "DELETE", f"/trash/{top}")
+
+
+run(longest_paths, fullest_team)

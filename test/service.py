@@ -1,0 +1,61 @@
+"""Starts the built server for a script, and calls it. Prints how long each slow request takes."""
+import http.client, json, os, subprocess, time, urllib.parse
+
+OPERATOR_TOKEN = "the-operator-token-for-this-script"
+MAX_ENTRIES, MAX_DEPTH, MAX_HOPS = 200_000, 100, 40
+
+
+def call(token, method, path, body=None):
+    connection = http.client.HTTPConnection("127.0.0.1", int(os.environ["PORT"]), timeout=200)
+    headers = {"authorization": f"Bearer {token}", "content-type": "application/json"}
+    connection.request(method, path, None if body is None else json.dumps(body), headers)
+    response = connection.getresponse()
+    text = response.read()
+    connection.close()
+    return response.status, json.loads(text) if text else None
+
+
+class Team:
+    def __init__(self, name):
+        self.token = call(OPERATOR_TOKEN, "POST", "/accounts", {"name": name})[1]["token"]
+        team = call(self.token, "POST", "/teams", {"name": name})[1]
+        self.id, self.root = team["id"], team["root_id"]
+
+    def send(self, expected, method, path, body=None):
+        start = time.monotonic()
+        status, reply = call(self.token, method, f"/teams/{self.id}{path}", body)
+        seconds = time.monotonic() - start
+        if seconds > 0.1:
+            print(f"{seconds:5.1f} s  {method} {path[:50]}", flush=True)
+        assert status == expected, (method, path[:50], status, reply)
+        return reply
+
+    def add(self, kind, parent_id, name, **more):
+        return self.send(201, "POST", f"/{kind}", {"parent_id": parent_id, "name": name, **more})["id"]
+
+    def usage(self, id):
+        return self.send(200, "GET", f"/entries/{id}")["usage"]
+
+    def resolve(self, names):
+        return self.send(200, "GET", "/resolve?path=" + urllib.parse.quote("/" + "/".join(names)))
+
+
+def wait_until_ready():
+    for _ in range(300):
+        try:
+            return call("", "POST", "/teams", {})
+        except OSError:
+            time.sleep(0.1)
+    raise TimeoutError("the server didn't start")
+
+
+def run(*scenes):
+    settings = {**os.environ, "OPERATOR_TOKEN": OPERATOR_TOKEN}
+    server = subprocess.Popen([os.environ["PROGRAM"]], env=settings)
+    try:
+        wait_until_ready()
+        for scene in scenes:
+            scene()
+    finally:
+        server.terminate()
+        server.wait()
