@@ -17,6 +17,7 @@ import ./reports
 import ./shortcuts
 import ./teams
 import ./trash
+import ./turns
 
 fn add_routes(edit router: http.Router<Text>) {
   accounts.add_routes(edit router)
@@ -42,7 +43,7 @@ pub fn main() {
 
   // The longest path is 77 KB once it's percent-encoded.
   http_config = http.Config {
-    max_body: 65_536,
+    max_body: turns.max_body,
     max_header_bytes: 100_000,
     staff_role: access.operator_rank,
   }
@@ -64,6 +65,7 @@ pub fn main() {
         request => access.sign_in(request, operator_token),
         http.json_errors,
         add_routes,
+        order: turns.ByTeam {},
       )
     }
   })

@@ -1,5 +1,7 @@
 #!/usr/bin/env python3
 """Runs the built server at its limits: the longest paths, and a team that's nearly full."""
+import time
+from concurrent.futures import ThreadPoolExecutor
 from service import MAX_DEPTH, MAX_HOPS, Team, run
 
 
@@ -50,7 +52,23 @@ def fullest_team():
     assert team.usage(team.root) == 0
     assert team.send(200, "POST", f"/trash/{top}/restore", {})["usage"] == 2 * files
     team.send(204, "POST", f"/entries/{top}/trash")
-    team.send(204, "DELETE", f"/trash/{top}")
+    purge_amid_other_requests(team, top)
+
+
+def purge_amid_other_requests(team, id):
+    """While a long change holds up its team's others, they mustn't take every database connection."""
+    neighbor = Team("neighbor")
+    with ThreadPoolExecutor(41) as pool:
+        purge = pool.submit(team.send, 204, "DELETE", f"/trash/{id}")
+        time.sleep(0.5)
+        waiting = [pool.submit(team.add_unless_busy, f"file {n}") for n in range(40)]
+        time.sleep(0.5)
+        neighbor.add("files", neighbor.root, "a", size=1)
+        assert team.usage(team.root) == 0
+        assert not purge.done(), "those two requests had to wait for the purge"
+        purge.result()
+        added = sum(request.result() for request in waiting)
+    assert team.usage(team.root) == added
 
 
 run(longest_paths, fullest_team)

@@ -33,6 +33,13 @@ class Team:
     def add(self, kind, parent_id, name, **more):
         return self.send(201, "POST", f"/{kind}", {"parent_id": parent_id, "name": name, **more})["id"]
 
+    def add_unless_busy(self, name):
+        """Adds a file of one byte to the root, and says whether it did before its time ran out."""
+        file = {"parent_id": self.root, "name": name, "size": 1}
+        status, reply = call(self.token, "POST", f"/teams/{self.id}/files", file)
+        assert status in (201, 503), (status, reply)
+        return status == 201
+
     def usage(self, id):
         return self.send(200, "GET", f"/entries/{id}")["usage"]
 

@@ -1,0 +1,40 @@
+// Keeps one team from using up the database's connections.
+//
+// A change that's waiting for its team's lock holds a connection, so a few of them behind one long
+// copy would shut out every other team. Here they queue first, which takes none.
+import error
+import server/http
+import server/slots
+
+pub const max_body = 65_536
+
+const reads_at_once = 4
+const changes_at_once = 2
+
+pub data ByTeam {}
+
+pub ByTeam is http.Order<Text> {
+  fn answer(self, edit arrived: http.Arrived<Text>, steps: http.OrderSteps<Text>) -> http.Response {
+    arrived.require_path()
+    route = arrived.require_route()
+    team = team_in_path(arrived, route) else return arrived.run(steps, route)
+
+    // Neither a stranger nor a slow sender gets to hold a slot.
+    arrived.require_caller()
+    arrived.read_body(steps, max_body)
+
+    (queue, at_once) = if arrived.request().method is "GET" | "HEAD" {
+      ("reads of {team}", reads_at_once)
+    } else {
+      ("changes to {team}", changes_at_once)
+    }
+
+    slots.run_when_free(queue, () => at_once, 25s, () => arrived.run(steps, route))
+      else fail error.with_retry_after(error.unavailable("the team is busy", code: "team_busy"), 5s)
+  }
+}
+
+fn team_in_path(arrived: http.Arrived<Text>, route: http.Match) -> Int? {
+  (_, value) = try arrived.values(route).first_where(((name, _)) => name == "team")
+  value.to_int()
+}
