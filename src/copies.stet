@@ -16,10 +16,34 @@ pub fn of_branch(
 ) -> List<Outline> {
   require new_ids.size == originals.size
   claim result.size == originals.size
-  claim every i in 0..originals.size { result[i].bytes == originals[i].bytes }
+  claim every i in 0..originals.size {
+    result[i].id == new_ids[i] and result[i].bytes == originals[i].bytes
+  }
 
-  var renumbered = Map<Int, Int>()
-  for i, original in originals { renumbered[original.id] = new_ids[i] }
+  // The harm: part of the copy ends up in the original, or anywhere else outside the copy.
+  claim every i in 0..originals.size {
+    if originals[i].id == top_id {
+      result[i].parent_id == some(folder_id)
+    } else if originals[i].parent_id is some(parent_id) {
+      is_copy_of(result[i].parent_id, parent_id, originals, new_ids)
+    }
+  }
+
+  claim every i in 0..originals.size {
+    if originals[i].target_id is some(target_id) and originals.any(other => other.id == target_id) {
+      is_copy_of(result[i].target_id, target_id, originals, new_ids)
+    } else {
+      result[i].target_id == originals[i].target_id
+    }
+  }
+
+  var positions = Map<Int, Int>()
+  for i, original in originals {
+    invariant every id, at in positions { 0 <= at < i and originals[at].id == id }
+    invariant every at in 0..i { positions.has(originals[at].id) }
+
+    positions[original.id] = i
+  }
 
   List.filled_by(originals.size, i => {
     original = originals[i]
@@ -28,10 +52,20 @@ pub fn of_branch(
       parent_id: if original.id == top_id {
         folder_id
       } else {
-        original.parent_id.map(id => renumbered.get(id) else panic("a branch has its own parents"))
+        original.parent_id.map(
+          id => new_ids[positions.get(id) else panic("a branch has its parents")]
+        )
       },
-      target_id: original.target_id.map(id => renumbered.get(id) else id),
+      target_id: original.target_id.map(id => if positions.get(id) is some(at) {
+        new_ids[at]
+      } else {
+        id
+      }),
       bytes: original.bytes,
     }
   })
+}
+
+spec fn is_copy_of(id: Int?, original_id: Int, originals: [Outline], new_ids: [Int]) -> Bool {
+  any at in 0..originals.size { originals[at].id == original_id and id == new_ids.get(at) }
 }

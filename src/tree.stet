@@ -62,6 +62,13 @@ spec fn Excerpt.reaches_root(self, id: Int, levels: Int) -> Bool {
   @reaches_root(parent_id, levels - 1)
 }
 
+// Each is followed by its parent.
+spec fn Excerpt.is_chain(self, lineage: [Entry]) -> Bool {
+  every i in 1..lineage.size {
+    lineage[i - 1].parent_id is some(parent_id) and @entries.get(parent_id) == some(lineage[i])
+  }
+}
+
 // Returns none if the entry isn't live.
 pub fn Excerpt.locate(self, id: Int) -> Place? {
   claim terminates
@@ -71,10 +78,18 @@ pub fn Excerpt.locate(self, id: Int) -> Place? {
     every entry in place.lineage { entry.trashed_at is none }
   }
 
+  // The harm: an enclosing folder is left out, so its quota isn't asked.
+  claim if result is some(place) {
+    @is_chain(place.lineage) and place.lineage[place.lineage.size - 1].parent_id is none
+  }
+
   var lineage = List<Entry>(), at = id
   while lineage.size <= max_depth {
     invariant @is_live(id) == @reaches_root(at, max_depth - lineage.size)
     invariant if lineage.is_empty() { at == id } else { @entries.get(id) == some(lineage[0]) }
+
+    invariant @is_chain(lineage)
+    invariant if lineage.last() is some(last) { last.parent_id == some(at) }
 
     entry = try @entries.get(at)
     if entry.trashed_at is not none { return none }
