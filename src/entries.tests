@@ -18,6 +18,16 @@ test "folders nest, and are listed by name a page at a time" {
   })
 }
 
+test "a page can end at a name whose key is much longer than it is" {
+  with_team(team => {
+    for last in ["a", "b"] { _ = team.folder(team.root, "ΐİ".repeat(63) + last) }
+    next = team.get("/entries/{team.root}/children?limit=1").text_at("next")
+    expect team.get("/entries/{team.root}/children?after={next}")
+      .text_at("items.0.name")
+      .ends_with("b")
+  })
+}
+
 test "a name has to be valid, and free in its folder" {
   with_team(team => {
     docs = team.folder(team.root, "Docs")
