@@ -21,3 +21,29 @@
    why it leads nowhere.
 6. Nobody sees or changes the files of a team that they aren't in, and only administrators change
    quotas.
+
+## Other rules
+- A name is 1 to 255 bytes, with no slash, control character or space at either end, and isn't `.`
+  or `..`. Names that differ only in case, or in how an accent was typed, are the same name.
+- A move never overwrites or renames by itself. A copy or a restore whose name is taken becomes
+  `a (2).txt`, unless the request gave the name, and then it's refused.
+- A quota moves with its folder, and survives the trash. A move inside a full folder is allowed.
+- The trash counts toward no quota, and is kept until an admin purges it. Any member may restore
+  any item, but only as a whole: not one file from inside a trashed folder.
+- A restored branch follows its old parent if that has been moved or renamed. A new folder of the
+  same name isn't its old parent. If its home has no room it stays in the trash, and the caller can
+  name another `parent_id`.
+- Purging a folder doesn't purge what was trashed from it earlier.
+- A shortcut points at an entry and not at a path, so it follows moves and works again after a
+  restore. Its target has to lead to a live folder when it's made, and can't be changed.
+- A shortcut stands for its folder as a `parent_id`, and in the routes for children, quota and usage.
+  Moving, copying or trashing one acts on the shortcut itself.
+- A copied shortcut whose target is inside the copied branch leads to the copy of that. A folder
+  may be copied into itself. The root can't be moved, renamed, copied or trashed.
+- The usage report leaves out empty files and folders.
+- An owner can add any account to the team without asking it. Anyone can leave but the last owner.
+- An account's name is 1 to 64 of a-z, 0-9, `-` and `_`, and a team's is 1 to 100 characters.
+- Limits: 100 names in a path, 40 shortcuts in a chain, 200,000 entries in a team (with its trash),
+  2^53 - 1 bytes in a team, and 100 teams created by one account.
+- A team's changes take turns. A request that has queued for 25 seconds, as it might behind a very
+  large copy or purge, gets 503 `team_busy` and can be sent again.
