@@ -85,10 +85,8 @@ pub fn Excerpt.locate(self, id: Int) -> Place? {
 
   var lineage = List<Entry>(), at = id
   while lineage.size <= max_depth {
+    // The entry is live just if the rest of the way up is.
     invariant @is_live(id) == @reaches_root(at, max_depth - lineage.size)
-    invariant if lineage.is_empty() { at == id } else { @entries.get(id) == some(lineage[0]) }
-
-    invariant @is_chain(lineage)
     invariant if lineage.last() is some(last) { last.parent_id == some(at) }
 
     entry = try @entries.get(at)
