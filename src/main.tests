@@ -1,12 +1,14 @@
 // Tests of the whole service. Each module's own routes are tested beside it.
-import json
+import json { Json }
 import keys
 import random
 import tasks
 import server/access_test { Customer }
 import server/scenarios { Reply }
-import ./helpers { Team, all_rows, new_team, placed, sign_up, test_keys, with_server, with_team }
-import ./model { Action, Model }
+import ./helpers {
+  Team, all_rows, is_conflict, new_team, placed, sign_up, test_keys, with_server, with_team,
+}
+import ./model { Action, Model, Refused, Wish }
 
 with scenarios
 with Keys, keys.KeyChecks = test_keys()
@@ -19,24 +21,39 @@ fn pick(edit rng: random.Rng, model: Model, suits: fn(Int) -> Bool) -> Int {
   rng.choice(model.all().filter(n => suits(n))) else 0
 }
 
+const some_names: List<Text> = ["a", "A", "b", "c", "d.txt", "e"]
+
 // Sizes, quotas and names are few, so that they often collide.
 fn random_action(edit rng: random.Rng, model: Model) -> Action {
   node = pick(edit rng, model, n => model.is_live(n))
   folder = pick(edit rng, model, n => model.folder_at(n) is not none)
   trashed = pick(edit rng, model, n => model.is_in_trash(n))
-  name = ["a", "b", "c", "d"][rng.below(4)]
-  match rng.below(20) {
+  name = some_names[rng.below(some_names.size)]
+  to = Wish {
+    parent: if rng.below(4) == 0 { none } else { folder },
+    name: if rng.below(3) == 0 { name } else { none },
+  }
+
+  match rng.below(23) {
     0..=2 => :add(folder, name, :folder)
     3..=5 => :add(folder, name, :file(rng.below(6)))
     6 | 7 => :add(folder, name, :shortcut(node))
     8 => :resize(pick(edit rng, model, n => model.nodes[n].shape is :file(_)), rng.below(9))
-    9 if folder != 0 => :set_quota(folder, max(model.usage(folder) + rng.below(6) - 1, 0))
-    10 | 11 if model.nodes.size < 60 => :copy_to(node, folder)
-    12..=14 => :trash(node)
-    15 | 16 => :restore(trashed)
-    17 if rng.below(2) == 0 => :purge(trashed)
-    else => :move(node, folder)
+    9 | 10 => :set_quota(folder, max(model.usage(folder) + rng.below(6) - 1, 0))
+    11 => :set_quota(pick(edit rng, model, n => model.nodes[n].quota is not none), none)
+    12 | 13 if model.nodes.size < 60 => :copy_to(node, to)
+    14..=16 => :trash(node)
+    17 => :restore(trashed, Wish { parent: none, name: none })
+    18 => :restore(trashed, to)
+    19 if rng.below(2) == 0 => :purge(trashed)
+    else => :move(node, to)
   }
+}
+
+data Destination is Json { parent_id: Int?, name: Text? }
+
+fn body_of(to: Wish, ids: Map<Int, Int>) -> Text {
+  json.encode(Destination { parent_id: to.parent.map(n => ids[n]), name: to.name })
 }
 
 // `ids` has the server's id for each of the model's nodes.
@@ -46,18 +63,19 @@ fn send(team: Team, ids: Map<Int, Int>, action: Action) -> Reply {
     :add(parent, name, :file(size)) => team.add_file(ids[parent], name, size)
     :add(parent, name, :shortcut(target)) => team.add_shortcut(ids[parent], name, ids[target])
     :resize(file, size) => team.resize(ids[file], size)
-    :set_quota(folder, quota) => team.set_quota(ids[folder], quota)
-    :move(node, parent) => team.move(ids[node], ids[parent])
-    :copy_to(node, parent) => team.copy_to(ids[node], ids[parent])
+    :set_quota(folder, some(quota)) => team.set_quota(ids[folder], quota)
+    :set_quota(folder, none) => team.delete("/entries/{ids[folder]}/quota")
+    :move(node, to) => team.post("/entries/{ids[node]}/move", body_of(to, ids))
+    :copy_to(node, to) => team.post("/entries/{ids[node]}/copy", body_of(to, ids))
     :trash(node) => team.trash(ids[node])
-    :restore(node) => team.restore(ids[node])
+    :restore(node, to) => team.post("/trash/{ids[node]}/restore", body_of(to, ids))
     :purge(node) => team.delete("/trash/{ids[node]}")
   }
 }
 
 // Compares a folder and all that's beneath it, and learns the ids of new nodes.
 fn expect_same_folder(team: Team, model: Model, edit ids: Map<Int, Int>, folder: Int) {
-  children = model.children(folder).sorted_by(n => model.nodes[n].name)
+  children = model.children(folder).sorted_by(n => model.nodes[n].name.lower_ascii())
   listed = team.get("/entries/{ids[folder]}/children")
   expect listed.int_at("items.size") == children.size
   for at, n in children {
@@ -98,6 +116,14 @@ fn expect_same(team: Team, model: Model, edit ids: Map<Int, Int>) {
   expect listed_ids(team.get("/broken-shortcuts"), "shortcut.id") == broken.sorted()
 }
 
+fn expect_refused(reply: Reply, refused: Refused) {
+  if refused.reasons == [:not_found] {
+    expect reply.status() == 404
+  } else {
+    expect refused.reasons.any(reason => is_conflict(reply, reason.name))
+  }
+}
+
 test "the server agrees with a plain model, and a refusal changes nothing" {
   set_time_limit(5m)
   var rng = random.new(each(0..8))
@@ -105,15 +131,15 @@ test "the server agrees with a plain model, and a refusal changes nothing" {
     var model = Model {}, ids = Map.of_pairs([(0, team.root)])
     for _ in 0..150 {
       (action, before) = (random_action(edit rng, model), all_rows())
-      status = send(team, ids, action).status()
-      if model.after(action) is some(next) {
-        expect status is 200 | 201 | 204
-        model = next
-        expect_same(team, model, edit ids)
-      } else {
-        expect status is 404 | 409
+      reply = send(team, ids, action)
+      model = model.after(action) catch refused {
+        expect_refused(reply, refused)
         expect all_rows() == before
+        continue
       }
+
+      expect reply.status() is 200 | 201 | 204
+      expect_same(team, model, edit ids)
     }
   })
 }

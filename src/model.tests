@@ -14,15 +14,35 @@ pub data Node {
   old_folders: List<Int> = [],
 }
 
+// Where a branch is to go. Either part may be left out.
+pub data Wish { parent: Int?, name: Text? }
+
 pub type Action =
   | add(parent: Int, name: Text, shape: Shape)
   | resize(file: Int, size: Int)
-  | set_quota(folder: Int, quota: Int)
-  | move(node: Int, parent: Int)
-  | copy_to(node: Int, parent: Int)
+  | set_quota(folder: Int, quota: Int?)
+  | move(node: Int, to: Wish)
+  | copy_to(node: Int, to: Wish)
   | trash(node: Int)
-  | restore(node: Int)
+  | restore(node: Int, to: Wish)
   | purge(node: Int)
+
+// The first is a 404, and the others are the codes of a 409.
+pub type Reason =
+  | not_found
+  | leads_nowhere
+  | not_a_folder
+  | not_a_file
+  | is_root
+  | inside_itself
+  | name_taken
+  | over_quota
+  | quota_below_usage
+
+// If an action's result would break several rules, the server may name any of them.
+pub data Refused { reasons: List<Reason> }
+
+fn refused(reason: Reason) -> Refused { Refused { reasons: [reason] } }
 
 pub data Model { nodes: List<Node> = [Node { parent: 0, name: "", shape: :folder }] }
 
@@ -57,66 +77,106 @@ pub fn Model.folder_at(self, n: Int) -> Int? {
   }
 }
 
-fn Model.free_name(self, folder: Int, name: Str) -> Text {
-  var candidate: Text = name, number = 1
-  while @children(folder).any(n => @nodes[n].name == candidate) {
+fn Model.check_is_live(self, n: Int) {
+  if not @is_live(n) { fail refused(:not_found) }
+}
+
+fn Model.check_can_leave_its_place(self, n: Int) {
+  @check_is_live(n)
+  if n == 0 { fail refused(:is_root) }
+}
+
+// The file or the folder that a node stands for.
+fn Model.follow(self, n: Int) -> Int {
+  @check_is_live(n)
+  :shortcut(target) = @nodes[n].shape else return n
+  @folder_at(target) else fail refused(:leads_nowhere)
+}
+
+fn Model.find_folder(self, n: Int) -> Int {
+  @folder_at(@follow(n)) else fail refused(:not_a_folder)
+}
+
+// The tests' names are all ASCII.
+fn Model.child_named(self, folder: Int, name: Str) -> Int? {
+  @children(folder).first_where(n => @nodes[n].name.lower_ascii() == name.lower_ascii())
+}
+
+// The tests' only extension is .txt.
+fn Model.free_name(self, folder: Int, node: Node) -> Text {
+  ending = if node.shape is :file(_) and node.name.ends_with(".txt") { ".txt" } else { "" }
+  var candidate = node.name, number = 1
+  while @child_named(folder, candidate) is not none {
     number += 1
-    candidate = "{name} ({number})"
+    candidate = "{node.name.trim_suffix(ending)} ({number}){ending}"
   }
 
   candidate
 }
 
-fn Model.breaks_a_rule(self) -> Bool {
-  @all().any(
-    n => @is_live(n) and {
-      names = @children(n).map(child => @nodes[child].name)
-      Set.of(names).size < names.size or (@nodes[n].quota is some(quota) and @usage(n) > quota)
-    }
-  )
+fn Model.broken_rules(self) -> List<Reason> {
+  var reasons = List<Reason>()
+  for n in @branch(0) {
+    names = @children(n).map(child => @nodes[child].name.lower_ascii())
+    if Set.of(names).size < names.size { reasons.push_unique(:name_taken) }
+    if @nodes[n].quota is some(quota) and @usage(n) > quota { reasons.push_unique(:over_quota) }
+  }
+
+  reasons
 }
 
-// Returns none if the action is refused. It's tried first, and then the whole result is judged.
-pub fn Model.after(self, action: Action) -> Model? {
+// Fails if the action is refused. It's tried first, and then the whole result is judged.
+pub fn Model.after(self, action: Action) -> Model {
   var next = self
   match action {
     :add(parent, name, shape) => {
-      if shape is :shortcut(target) { _ = try @folder_at(target) }
-      next.nodes.push(Node { parent: try @folder_at(parent), name, shape })
+      if shape is :shortcut(target) { _ = @find_folder(target) }
+      next.nodes.push(Node { parent: @find_folder(parent), name, shape })
     }
     :resize(file, size) => {
-      if not @is_live(file) or @nodes[file].shape is not :file(_) { return none }
+      @check_is_live(file)
+      if @nodes[file].shape is not :file(_) { fail refused(:not_a_file) }
       next.nodes[file].shape = :file(size)
     }
-    :set_quota(folder, quota) => next.nodes[try @folder_at(folder)].quota = quota
-    :move(node, parent) => {
-      folder = try @folder_at(parent)
-      if not @is_live(node) or @branch(node).has(folder) { return none }
-      next.nodes[node].parent = folder
+    :set_quota(node, quota) => {
+      folder = @find_folder(node)
+      if quota is some(most) and most < @usage(folder) { fail refused(:quota_below_usage) }
+      next.nodes[folder].quota = quota
     }
-    :copy_to(node, parent) => {
-      if not @is_live(node) or node == 0 { return none }
-      next.add_copy(node, try @folder_at(parent))
+    :move(node, to) => {
+      @check_can_leave_its_place(node)
+      folder = @find_folder(to.parent else @nodes[node].parent)
+      if @branch(node).has(folder) { fail refused(:inside_itself) }
+      next.nodes[node].parent = folder
+      next.nodes[node].name = to.name else @nodes[node].name
+    }
+    :copy_to(node, to) => {
+      @check_can_leave_its_place(node)
+      folder = @find_folder(to.parent else @nodes[node].parent)
+      next.add_copy(node, folder, to.name else @free_name(folder, @nodes[node]))
     }
     :trash(node) => {
-      if not @is_live(node) or node == 0 { return none }
+      @check_can_leave_its_place(node)
       next.nodes[node].old_folders = @folders_above(node)
       for n in @branch(node) { next.nodes[n].state = :trashed_with(node) }
     }
-    :restore(node) => {
-      if not @is_in_trash(node) { return none }
+    :restore(node, to) => {
+      if not @is_in_trash(node) { fail refused(:not_found) }
       home = @nodes[node].old_folders.first_where(n => @is_live(n)) else 0
-      next.nodes[node].parent = home
-      next.nodes[node].name = @free_name(home, @nodes[node].name)
+      folder = @find_folder(to.parent else home)
+      next.nodes[node].parent = folder
+      next.nodes[node].name = to.name else @free_name(folder, @nodes[node])
       next.empty_from_trash(node, :live)
     }
     :purge(node) => {
-      if not @is_in_trash(node) { return none }
+      if not @is_in_trash(node) { fail refused(:not_found) }
       next.empty_from_trash(node, :purged)
     }
   }
 
-  if next.breaks_a_rule() { none } else { next }
+  reasons = next.broken_rules()
+  if not reasons.is_empty() { fail Refused { reasons } }
+  next
 }
 
 fn Model.empty_from_trash(edit self, top: Int, state: State) {
@@ -125,8 +185,8 @@ fn Model.empty_from_trash(edit self, top: Int, state: State) {
   }
 }
 
-fn Model.add_copy(edit self, top: Int, folder: Int) {
-  (originals, first, top_name) = (@branch(top), @nodes.size, @free_name(folder, @nodes[top].name))
+fn Model.add_copy(edit self, top: Int, folder: Int, top_name: Text) {
+  (originals, first) = (@branch(top), @nodes.size)
   for n in originals {
     node = @nodes[n]
     @nodes.push(Node {
