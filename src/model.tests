@@ -12,6 +12,7 @@ pub data Node {
   quota: Int? = none,
   state: State = :live,
   old_folders: List<Int> = [],
+  old_path: Text = "",
 }
 
 // Where a branch is to go. Either part may be left out.
@@ -54,18 +55,38 @@ pub fn Model.children(self, folder: Int) -> List<Int> {
   @all().filter(n => n != 0 and @is_live(n) and @nodes[n].parent == folder)
 }
 
-fn Model.branch(self, top: Int) -> List<Int> {
+pub fn Model.branch(self, top: Int) -> List<Int> {
   var nodes: List<Int> = [top]
   for child in @children(top) { nodes.append(@branch(child)) }
   nodes
 }
 
-fn Model.folders_above(self, n: Int) -> List<Int> {
+pub fn Model.folders_above(self, n: Int) -> List<Int> {
   if n == 0 { [] } else { [@nodes[n].parent] + @folders_above(@nodes[n].parent) }
 }
 
-pub fn Model.usage(self, top: Int) -> Int {
-  @branch(top).sum(n => if @nodes[n].shape is :file(size) { size } else { 0 })
+pub fn Model.path(self, n: Int) -> Text {
+  if n == 0 {
+    "/"
+  } else {
+    "{@path(@nodes[n].parent).trim_suffix("/")}/{@nodes[n].name}"
+  }
+}
+
+fn Node.size(self) -> Int {
+  if @shape is :file(size) { size } else { 0 }
+}
+
+pub fn Model.usage(self, top: Int) -> Int { @branch(top).sum(n => @nodes[n].size()) }
+
+pub fn Model.bytes_trashed_with(self, top: Int) -> Int {
+  @nodes.sum(node => if node.state == :trashed_with(top) { node.size() } else { 0 })
+}
+
+// The first node on a shortcut's way that isn't live.
+pub fn Model.dead_end(self, n: Int) -> Int? {
+  if not @is_live(n) { return n }
+  if @nodes[n].shape is :shortcut(target) { @dead_end(target) } else { none }
 }
 
 pub fn Model.folder_at(self, n: Int) -> Int? {
@@ -93,13 +114,22 @@ fn Model.follow(self, n: Int) -> Int {
   @folder_at(target) else fail refused(:leads_nowhere)
 }
 
-fn Model.find_folder(self, n: Int) -> Int {
+pub fn Model.find_folder(self, n: Int) -> Int {
   @folder_at(@follow(n)) else fail refused(:not_a_folder)
 }
 
 // The tests' names are all ASCII.
 fn Model.child_named(self, folder: Int, name: Str) -> Int? {
   @children(folder).first_where(n => @nodes[n].name.lower_ascii() == name.lower_ascii())
+}
+
+pub fn Model.resolve(self, names: [Text]) -> Int {
+  var at = 0
+  for name in names {
+    at = @follow(@child_named(at, name) else fail refused(:not_found))
+  }
+
+  at
 }
 
 // The tests' only extension is .txt.
@@ -158,6 +188,7 @@ pub fn Model.after(self, action: Action) -> Model {
     :trash(node) => {
       @check_can_leave_its_place(node)
       next.nodes[node].old_folders = @folders_above(node)
+      next.nodes[node].old_path = @path(node)
       for n in @branch(node) { next.nodes[n].state = :trashed_with(node) }
     }
     :restore(node, to) => {
