@@ -99,5 +99,53 @@ pub Migrations is db.Schema {
           select 1 from above where above.id = new.id)
         """,
     ),
+    // A foreign key can only compare columns, so parent_kind is one that's always 'folder'.
+    db.step(
+      "index_entry_with_kind",
+      "create unique index concurrently if not exists entry_with_kind on entry (id, team_id, kind)",
+    ),
+    db.step(
+      "parent_is_a_folder",
+      """
+        alter table entry
+          add parent_kind text not null default 'folder',
+          add constraint parent_kind_is_folder check (parent_kind = 'folder') not valid,
+          add constraint parent_is_a_folder foreign key (parent_id, team_id, parent_kind)
+            references entry (id, team_id, kind) not valid
+        """,
+    ),
+    db.step(
+      "validate_parents",
+      """
+        alter table entry
+          validate constraint parent_kind_is_folder,
+          validate constraint parent_is_a_folder
+        """,
+    ),
+    // The new key says all that this one did.
+    db.step(
+      "drop_plain_parent_key",
+      "alter table entry drop constraint entry_parent_id_team_id_fkey",
+    ),
+    db_rules.on_update(
+      "identity_is_fixed",
+      "entry",
+      """
+        new.id = old.id and new.team_id = old.team_id and new.kind = old.kind
+          and new.target_id is not distinct from old.target_id
+        """,
+    ),
+    db_rules.on_update(
+      "root_stays",
+      "entry",
+      """
+        old.parent_id is not null or old.trashed_at is not null
+          or (new.parent_id is null and new.trashed_at is null)
+        """,
+    ),
+    db.step(
+      "entry_count_in_range",
+      "alter table team add constraint entry_count_in_range check (entry_count between 0 and 200000)",
+    ),
   ]
 }

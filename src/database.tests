@@ -1,20 +1,24 @@
 // No route should be able to break these rules, so they're tried with plain statements.
 import keys
 import sql
-import server/db
 import server/scenarios
-import server/test_db
-import ./helpers { all_rows, test_keys, with_team }
+import ./helpers { all_rows, execute_plainly, test_keys, with_team }
 
 with scenarios
 with Keys, keys.KeyChecks = test_keys()
 
 fn is_refused_by(rule: Str, statement: sql.Statement) -> Bool {
-  with db.Pool = db.new_pool(), db.Db = test_db.of_scene() {
-    _ = db.execute(statement) catch e { return "{e.detail()}".contains(rule) }
-  }
-
+  execute_plainly(statement) catch e { return "{e.detail()}".contains(rule) }
   false
+}
+
+// Adds a row to the team of its parent.
+fn insertion(parent_id: Int, kind: Str, bytes: Int = 0, target_id: Int? = none) -> sql.Statement {
+  """
+    insert into entry (id, team_id, parent_id, kind, name, name_key, bytes, target_id)
+    select (select max(id) + 1 from entry), team_id, id, {kind}, 'new', 'new', {bytes}, {target_id}
+    from entry where id = {parent_id}
+    """
 }
 
 test "the database refuses a write that would break a rule" {
@@ -51,5 +55,61 @@ test "the database refuses a write that would break a rule" {
       "update entry set parent_id = null where id = {empty}",
     )
     expect all_rows() == before
+  })
+}
+
+test "only a folder holds anything, so no bytes can hide from a quota" {
+  with_team(team => {
+    small = team.folder(team.root, "small")
+    (file, shortcut) = (team.file(small, "file", 1), team.shortcut(small, "link", small))
+    empty = team.file(team.root, "empty", 0)
+    _ = team.set_quota(small, 10)
+
+    for parent in [file, shortcut] {
+      expect is_refused_by("parent_is_a_folder", insertion(parent, "file", 999))
+      expect is_refused_by(
+        "parent_is_a_folder",
+        "update entry set parent_id = {parent} where id = {empty}",
+      )
+    }
+
+    expect is_refused_by(
+      "parent_kind_is_folder",
+      "update entry set parent_id = {file}, parent_kind = 'file' where id = {empty}",
+    )
+    expect is_refused_by(
+      "parent_is_a_folder",
+      "update entry set kind = 'file', quota = null where id = {small}",
+    )
+    execute_plainly(insertion(small, "file"))
+  })
+}
+
+test "an entry stays what it is, and the root stays where it is" {
+  with_team(team => {
+    folder = team.folder(team.root, "folder")
+    shortcut = team.shortcut(team.root, "link", folder)
+    changes: List<sql.Statement> = [
+      "update entry set kind = 'file' where id = {folder}",
+      "update entry set id = id + 100 where id = {shortcut}",
+      "update entry set target_id = {team.root} where id = {shortcut}",
+    ]
+    for change in changes { expect is_refused_by("identity_is_fixed", change) }
+
+    expect is_refused_by(
+      "root_stays",
+      """
+        update entry set trashed_at = now(), trashed_by = 'ann', old_path = '/', old_folder_ids = array[id]
+        where id = {team.root}
+        """,
+    )
+  })
+}
+
+test "a team's count of entries stays in range" {
+  with_team(_ => {
+    for count in [-5, -1, 200_001] {
+      expect is_refused_by("entry_count_in_range", "update team set entry_count = {count}")
+    }
   })
 }

@@ -2,6 +2,7 @@
 // and clock.
 import json
 import keys { FakeKeys }
+import sql
 import server/db { Schema }
 import server/scenarios { Reply, TestClient, as_user }
 import server/test_db
@@ -110,6 +111,11 @@ pub fn Team.move(self, id: Int, parent_id: Int) -> Reply {
 // All that's stored of the teams and their trees, to show that a refused change left it alone.
 pub fn all_rows() -> Text {
   "{test_db.rows("select * from team order by id")} {test_db.rows("select * from entry order by id")}"
+}
+
+// Sends a statement to the scene's database, as another program would.
+pub fn execute_plainly(statement: sql.Statement) {
+  with db.Pool = db.new_pool(), db.Db = test_db.of_scene() { _ = db.execute(statement) }
 }
 
 pub fn Team.add_shortcut(self, parent_id: Int, name: Str, target_id: Int) -> Reply {

@@ -144,10 +144,11 @@ fn check_depth(folder: Place, levels: Int) {
 const max_entries = 200_000
 
 fn count_new_entries(edit tx: Tx, member: Member, count: Int) {
-  total = row.required(tx.execute_one<Int>("""
-    update {member.team_row()} set entry_count = entry_count + {count} returning entry_count
-    """))
-  if total > max_entries {
+  changed = tx.execute_and_count("""
+    update {member.team_row()} set entry_count = entry_count + {count}
+    where entry_count <= {max_entries - count}
+    """)
+  if changed == 0 {
     fail error.conflict("a team may have at most {max_entries} entries", code: "too_many_entries")
   }
 }

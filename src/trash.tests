@@ -1,6 +1,6 @@
 import keys
 import server/scenarios { wait }
-import ./helpers { all_rows, into, is_conflict, named, test_keys, with_team }
+import ./helpers { all_rows, execute_plainly, into, is_conflict, named, test_keys, with_team }
 
 with scenarios
 with Keys, keys.KeyChecks = test_keys()
@@ -119,5 +119,23 @@ test "only administrators purge, and only what's in the trash" {
     expect team.delete("/trash/{branch}").status() == 204
     expect team.restore(branch).status() == 404
     expect is_conflict(team.resolve("/link"), "leads_nowhere")
+  })
+}
+
+test "the trash counts toward a team's 200,000 entries, until a purge gives them back" {
+  with_team(team => {
+    branch = team.folder(team.root, "branch")
+    _ = (team.file(branch, "a", 1), team.trash(team.file(branch, "early", 1)))
+    execute_plainly("update team set entry_count = 199999")
+    expect is_conflict(team.copy_to(branch, team.root), "too_many_entries")
+    expect team.add_file(team.root, "last", 1).status() == 201
+
+    _ = team.trash(branch)
+    expect is_conflict(team.add_file(team.root, "b", 1), "too_many_entries")
+
+    // What was trashed from it earlier still counts.
+    _ = team.delete("/trash/{branch}")
+    for name in ["b", "c"] { expect team.add_file(team.root, name, 1).status() == 201 }
+    expect is_conflict(team.add_file(team.root, "d", 1), "too_many_entries")
   })
 }
