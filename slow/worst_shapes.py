@@ -40,19 +40,21 @@ def widest_folder():
 def most_scattered_shortcuts():
     """A page of broken shortcuts, whose chains between them pass through nearly the whole team."""
     team, first, chains, hops = Team("scattered"), 10**12, 100, 19
-    size = MAX_DEPTH * hops
+    size, gone = MAX_DEPTH * hops, team.add("folders", team.root, "gone")
     seed(team, f"""
         insert into entry (id, team_id, parent_id, kind, name, name_key, target_id)
         select {first} + n, {team.id},
           case when n % {MAX_DEPTH} = 0 then {team.root} else {first} + n - 1 end,
           case when is_last then 'shortcut' else 'folder' end, name, name,
-          case when is_last and n % {size} < {MAX_DEPTH} then 0
+          case when is_last and n % {size} < {MAX_DEPTH} then {gone}
             when is_last then {first} + n - {MAX_DEPTH} end
         from generate_series(0, {chains * size - 1}) n,
           lateral (select n % {MAX_DEPTH} = {MAX_DEPTH - 1} as is_last, lpad(n::text, 255, 'x') as name) more;
         insert into entry (id, team_id, parent_id, kind, name, name_key, target_id)
         select {2 * first} + n, {team.id}, {team.root}, 'shortcut', n, n, {first} + n * {size} - 1
         from generate_series(1, {chains}) n""")
+    team.send(204, "POST", f"/entries/{gone}/trash")
+    team.send(204, "DELETE", f"/trash/{gone}")
     after = ""
     for _ in range(hops + 1):
         page = team.send(200, "GET", f"/broken-shortcuts?after={after}")

@@ -2,6 +2,7 @@
 import server/db
 import server/db_rules
 import server/idempotency_sql
+import ./triggers
 
 pub type Migrations {}
 
@@ -147,5 +148,6 @@ pub Migrations is db.Schema {
       "entry_count_in_range",
       "alter table team add constraint entry_count_in_range check (entry_count between 0 and 200000)",
     ),
+    triggers.new_shortcuts,
   ]
 }

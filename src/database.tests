@@ -2,7 +2,8 @@
 import keys
 import sql
 import server/scenarios
-import ./helpers { all_rows, execute_plainly, test_keys, with_team }
+import ./helpers { all_rows, execute_plainly, new_team, test_keys, with_team }
+import ./tree
 
 with scenarios
 with Keys, keys.KeyChecks = test_keys()
@@ -111,5 +112,45 @@ test "a team's count of entries stays in range" {
     for count in [-5, -1, 200_001] {
       expect is_refused_by("entry_count_in_range", "update team set entry_count = {count}")
     }
+  })
+}
+
+test "a shortcut's target is a folder or a shortcut of its own team" {
+  with_team(team => {
+    other = new_team(team.client)
+    (file, gone) = (team.file(team.root, "file", 0), team.folder(team.root, "gone"))
+    _ = (team.folder(team.root, "last"), team.trash(gone), team.delete("/trash/{gone}"))
+    for (parent, target) in [(team.root, file), (team.root, gone), (other.root, team.root)] {
+      expect is_refused_by(
+        "target_is_a_folder_or_shortcut",
+        insertion(parent, "shortcut", target_id: target),
+      )
+    }
+
+    execute_plainly(insertion(team.root, "shortcut", target_id: team.root))
+  })
+}
+
+test "a shortcut whose target was purged can be copied, and nothing takes that target's place" {
+  with_team(team => {
+    gone = team.folder(team.root, "gone")
+    shortcut = team.shortcut(team.root, "link", gone)
+    _ = (team.trash(gone), team.delete("/trash/{gone}"))
+    expect team.copy_to(shortcut, team.root).int_at("target_id") == gone
+    expect is_refused_by(
+      "target_is_never_replaced",
+      """
+        insert into entry (id, team_id, parent_id, kind, name, name_key)
+        select {gone}, team_id, id, 'file', 'new', 'new' from entry where id = {team.root}
+        """,
+    )
+  })
+}
+
+test "the database allows just as long a chain of shortcuts as the server can follow" {
+  with_team(team => {
+    var last = team.root
+    for hop in 1..=tree.max_hops { last = team.shortcut(team.root, "hop {hop}", last) }
+    expect is_refused_by("at_most_40_hops", insertion(team.root, "shortcut", target_id: last))
   })
 }
