@@ -7,11 +7,14 @@ sys.path.insert(0, os.path.join(os.path.dirname(os.path.abspath(__file__)), ".."
 from service import MAX_DEPTH, MAX_ENTRIES, Team, run
 
 
+def execute(script):
+    subprocess.run(["psql", "-q", os.environ["DATABASE_URL"], "-c", script], check=True, timeout=180)
+
+
 def seed(team, statements):
     """Adds rows directly, for shapes that would take too many requests."""
     count = f"(select count(*) - 1 from entry where team_id = {team.id})"
-    script = f"{statements}; update team set entry_count = {count} where id = {team.id}"
-    subprocess.run(["psql", "-q", os.environ["DATABASE_URL"], "-c", script], check=True)
+    execute(f"{statements}; update team set entry_count = {count} where id = {team.id}")
 
 
 def widest_folder():
@@ -29,6 +32,9 @@ def widest_folder():
     assert team.send(409, "POST", f"/entries/{file}/copy", {"name": "b"})["code"] == "too_many_entries"
     assert len(team.send(200, "GET", f"/entries/{wide}/children")["items"]) == 100
     assert team.send(200, "GET", f"/entries/{wide}/usage")["folder"]["usage"] == files + 2
+
+    # What follows has to be fast even with statistics that show only two huge folders.
+    execute("analyze entry")
 
     # The trash counts toward the limit until it's purged.
     team.send(204, "POST", f"/entries/{twin}/trash")

@@ -149,5 +149,8 @@ pub Migrations is db.Schema {
       "alter table team add constraint entry_count_in_range check (entry_count between 0 and 200000)",
     ),
     triggers.new_shortcuts,
+    // If a few huge folders held most rows, Postgres would expect every folder to be huge, and read
+    // a whole team to add up each one. This has it expect ten children.
+    db.step("expect_small_folders", "alter table entry alter parent_id set (n_distinct = -0.1)"),
   ]
 }
