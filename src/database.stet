@@ -152,5 +152,6 @@ pub Migrations is db.Schema {
     // If a few huge folders held most rows, Postgres would expect every folder to be huge, and read
     // a whole team to add up each one. This has it expect ten children.
     db.step("expect_small_folders", "alter table entry alter parent_id set (n_distinct = -0.1)"),
+    triggers.depth,
   ]
 }

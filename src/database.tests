@@ -1,8 +1,9 @@
 // No route should be able to break these rules, so they're tried with plain statements.
 import keys
 import sql
+import tasks
 import server/scenarios
-import ./helpers { all_rows, execute_plainly, new_team, test_keys, with_team }
+import ./helpers { all_rows, execute_and_linger, execute_plainly, new_team, test_keys, with_team }
 import ./tree
 
 with scenarios
@@ -152,5 +153,86 @@ test "the database allows just as long a chain of shortcuts as the server can fo
     var last = team.root
     for hop in 1..=tree.max_hops { last = team.shortcut(team.root, "hop {hop}", last) }
     expect is_refused_by("at_most_40_hops", insertion(team.root, "shortcut", target_id: last))
+  })
+}
+
+// Adds folders to a parent's team in one statement, each inside the last.
+fn nesting(parent_id: Int, levels: Int) -> sql.Statement {
+  """
+    insert into entry (id, team_id, parent_id, kind, name, name_key)
+    select last.id + n, team_id, case when n = 1 then entry.id else last.id + n - 1 end,
+      'folder', 'new', 'new'
+    from entry, (select max(id) as id from entry) last, generate_series(1, {levels}) n
+    where entry.id = {parent_id}
+    """
+}
+
+fn moving(id: Int, parent_id: Int) -> sql.Statement {
+  """
+    update entry
+    set parent_id = {parent_id}, trashed_at = null, trashed_by = null, old_path = null, old_folder_ids = null
+    where id = {id}
+    """
+}
+
+test "the database allows just as deep a tree as the server can walk" {
+  with_team(team => {
+    (tall, trashed) = (team.folder(team.root, "tall"), team.folder(team.root, "trashed"))
+    low = team.nest(team.root, tree.max_depth - 2)
+    _ = (team.file(team.nest(tall, 1), "a", 0), team.nest(trashed, 2), team.trash(trashed))
+    lowest = team.nest(low, 2)
+
+    for statement in [
+      insertion(lowest, "file"),
+      nesting(low, 3),
+      moving(tall, low),
+      moving(trashed, low),
+    ] {
+      expect is_refused_by("live_within_100_levels", statement)
+    }
+
+    higher = team.get("/entries/{low}").int_at("parent_id")
+    for statement in [nesting(low, 2), moving(tall, higher), moving(trashed, higher)] {
+      execute_plainly(statement)
+    }
+  })
+}
+
+test "two moves that each fit can't go too deep together, in one statement or at one time" {
+  with_team(team => {
+    tops = ["a", "b", "c"].map(name => team.folder(team.root, name))
+    bottoms = tops.map(top => team.nest(top, 39))
+    expect is_refused_by(
+      "live_within_100_levels",
+      """
+        update entry set parent_id = case when id = {tops[1]} then {bottoms[0]} else {bottoms[1]} end
+        where id = any({tops[1..]})
+        """,
+    )
+
+    // The first hasn't committed when the second begins.
+    _ = tasks.map_index(2, i => if i == 0 {
+      execute_and_linger(moving(tops[1], bottoms[0]), 2s)
+    } else {
+      _ = tasks.sleep(1s)
+      expect is_refused_by("live_within_100_levels", moving(tops[2], bottoms[1]))
+    })
+  })
+}
+
+test "nothing is added or moved where it can't be reached" {
+  with_team(team => {
+    (trashed, file) = (team.folder(team.root, "trashed"), team.file(team.root, "a", 0))
+    inner = team.folder(trashed, "inner")
+    _ = team.trash(trashed)
+    expect is_refused_by("live_within_100_levels", insertion(inner, "file"))
+    expect is_refused_by("live_within_100_levels", moving(file, inner))
+    expect is_refused_by(
+      "live_within_100_levels",
+      """
+        insert into entry (id, team_id, parent_id, kind, name, name_key)
+        select id + 100, team_id, id + 100, 'folder', 'loop', 'loop' from entry where id = {inner}
+        """,
+    )
   })
 }

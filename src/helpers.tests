@@ -3,6 +3,7 @@
 import json
 import keys { FakeKeys }
 import sql
+import tasks
 import server/db { Schema }
 import server/scenarios { Reply, TestClient, as_user }
 import server/test_db
@@ -115,7 +116,21 @@ pub fn all_rows() -> Text {
 
 // Sends a statement to the scene's database, as another program would.
 pub fn execute_plainly(statement: sql.Statement) {
-  with db.Pool = db.new_pool(), db.Db = test_db.of_scene() { _ = db.execute(statement) }
+  with db.Pool = db.new_pool(), db.Db = test_db.of_scene() {
+    _ = db.read_committed(tx => tx.execute_and_count(statement))
+  }
+}
+
+// The same, but it keeps the statement's locks for a while before it commits.
+pub fn execute_and_linger(statement: sql.Statement, time: Duration) {
+  var connection = test_db.of_scene()
+  connection.idle_transaction_timeout = none
+  with db.Pool = db.new_pool(), db.Db = connection {
+    db.transaction_no_retry(tx => {
+      _ = tx.execute_and_count(statement)
+      _ = tasks.sleep(time)
+    })
+  }
 }
 
 pub fn Team.add_shortcut(self, parent_id: Int, name: Str, target_id: Int) -> Reply {

@@ -56,3 +56,78 @@ pub const new_shortcuts = db.step(
       for each statement execute function check_new_shortcuts()
     """,
 )
+
+// Every entry is added or moved to a live place, and no path gets more than 100 names.
+pub const depth = db.step(
+  "check_depth",
+  """
+    -- How many names an entry's path has, or null if it isn't live or they're over 100.
+    create function live_depth(entry_id bigint) returns int language plpgsql
+    set enable_seqscan = off set jit = off as $$
+    begin
+      return (
+        with recursive above as (
+          select parent_id, trashed_at, 0 as depth from entry where id = entry_id
+          union all
+          select next.parent_id, next.trashed_at, depth + 1 from above,
+            lateral (select * from entry where id = above.parent_id offset 0) next
+          where depth < 100)
+        select depth from above where parent_id is null and trashed_at is null);
+    end $$;
+
+    -- It walks down from the new entries whose parents aren't new, and has to reach them all.
+    create function check_new_depths() returns trigger language plpgsql
+    set enable_seqscan = off set jit = off as $$
+    begin
+      perform from team where id = any(array(select distinct team_id from added)) for no key update;
+
+      if exists (
+        with recursive tops as (
+          select id from added
+          except
+          select child.id from added,
+            lateral (select id from entry where parent_id = added.id offset 0) child
+          where added.kind = 'folder'),
+        placed (id, is_folder, depth) as (
+          select id, true, live_depth(id) from tops
+          union all
+          select child.id, child.kind = 'folder', depth + 1 from placed,
+            lateral (select * from entry where parent_id = placed.id offset 0) child
+          where is_folder and depth < 100)
+        select id from added except select id from placed where depth is not null)
+      then perform refuse('live_within_100_levels'); end if;
+
+      return null;
+    end $$;
+
+    create trigger check_new_depths after insert on entry referencing new table as added
+      for each statement execute function check_new_depths();
+
+    -- It runs before each row, so a statement that moves several is judged as one move after another.
+    create function check_moved_depth() returns trigger language plpgsql
+    set enable_seqscan = off set jit = off as $$
+    declare new_depth int;
+    begin
+      perform from team where id = old.team_id for no key update;
+
+      new_depth := live_depth(new.parent_id) + 1;
+      if new_depth <= live_depth(old.id) then return new; end if;
+
+      if new_depth is null or exists (
+        with recursive placed (id, is_folder, depth) as (
+          select old.id, true, new_depth
+          union all
+          select child.id, child.kind = 'folder', depth + 1 from placed,
+            lateral (select * from entry where parent_id = placed.id offset 0) child
+          where is_folder and depth <= 100)
+        select from placed where depth > 100)
+      then perform refuse('live_within_100_levels'); end if;
+
+      return new;
+    end $$;
+
+    create trigger check_moved_depth before update on entry for each row
+      when (new.parent_id is not null and new.parent_id is distinct from old.parent_id)
+      execute function check_moved_depth()
+    """,
+)
