@@ -153,5 +153,6 @@ pub Migrations is db.Schema {
     // a whole team to add up each one. This has it expect ten children.
     db.step("expect_small_folders", "alter table entry alter parent_id set (n_distinct = -0.1)"),
     triggers.depth,
+    triggers.trash,
   ]
 }

@@ -3,14 +3,18 @@ import keys
 import sql
 import tasks
 import server/scenarios
-import ./helpers { all_rows, execute_and_linger, execute_plainly, new_team, test_keys, with_team }
+import ./helpers {
+  all_rows, execute_and_linger, execute_plainly, execute_together, new_team, test_keys, with_team,
+}
 import ./tree
 
 with scenarios
 with Keys, keys.KeyChecks = test_keys()
 
-fn is_refused_by(rule: Str, statement: sql.Statement) -> Bool {
-  execute_plainly(statement) catch e { return "{e.detail()}".contains(rule) }
+fn is_refused_by(rule: Str, statement: sql.Statement) -> Bool { are_refused_by(rule, [statement]) }
+
+fn are_refused_by(rule: Str, statements: [sql.Statement]) -> Bool {
+  execute_together(statements) catch e { return "{e.detail()}".contains(rule) }
   false
 }
 
@@ -34,7 +38,7 @@ test "the database refuses a write that would break a rule" {
     expect is_refused_by("usage_adds_up", "update entry set bytes = 6 where id = {file}")
     expect is_refused_by("usage_adds_up", "update entry set bytes = 1 where id = {deeper}")
     expect is_refused_by("usage_adds_up", "update entry set parent_id = {empty} where id = {file}")
-    expect is_refused_by("usage_adds_up", "delete from entry where id = {file}")
+    expect is_refused_by("only_trash_is_deleted", "delete from entry where id = {file}")
     expect is_refused_by(
       "shortcuts_add_nothing",
       "update entry set bytes = 1 where id = {shortcut}",
@@ -234,5 +238,61 @@ test "nothing is added or moved where it can't be reached" {
         select id + 100, team_id, id + 100, 'folder', 'loop', 'loop' from entry where id = {inner}
         """,
     )
+  })
+}
+
+fn trashing(id: Int) -> sql.Statement {
+  """
+    update entry
+    set parent_id = null, trashed_at = now(), trashed_by = 'ann', old_path = '/a', old_folder_ids = array[parent_id]
+    where id = {id}
+    """
+}
+
+test "the database lets no restore revive what was trashed separately" {
+  with_team(team => {
+    (folder, live) = (team.folder(team.root, "folder"), team.folder(team.root, "live"))
+    early = team.folder(folder, "early")
+    inside_early = team.file(early, "a", 0)
+    _ = (team.trash(early), team.trash(folder))
+    before = all_rows()
+
+    // It can't come back beside the folder, whole or in part.
+    restore = moving(folder, team.root)
+    expect are_refused_by("restore_stands_alone", [restore, moving(early, folder)])
+    expect are_refused_by("trash_is_sealed", [restore, moving(inside_early, folder)])
+
+    // Nor can it become part of a folder that's in the trash, or on its way there.
+    expect is_refused_by("live_within_100_levels", moving(early, folder))
+    expect are_refused_by("restore_stands_alone", [moving(early, live), trashing(live)])
+    expect are_refused_by("restore_stands_alone", [trashing(live), restore])
+    expect is_refused_by("trash_is_sealed", trashing(inside_early))
+    expect all_rows() == before
+
+    execute_plainly(restore)
+    execute_plainly(moving(early, folder))
+    expect team.path_of(inside_early) == "/folder/early/a"
+  })
+}
+
+test "the database deletes only whole branches that are in the trash" {
+  with_team(team => {
+    (empty, trashed) = (team.folder(team.root, "empty"), team.folder(team.root, "trashed"))
+    inner = team.folder(trashed, "inner")
+    shortcut = team.shortcut(team.root, "link", empty)
+    _ = team.trash(trashed)
+
+    doomed: List<List<Int>> = [
+      [empty],
+      [shortcut],
+      [inner],
+      [trashed, inner, empty],
+      [team.root, empty, shortcut],
+    ]
+    for ids in doomed {
+      expect is_refused_by("only_trash_is_deleted", "delete from entry where id = any({ids})")
+    }
+
+    execute_plainly("delete from entry where id in ({trashed}, {inner})")
   })
 }

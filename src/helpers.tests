@@ -114,14 +114,18 @@ pub fn all_rows() -> Text {
   "{test_db.rows("select * from team order by id")} {test_db.rows("select * from entry order by id")}"
 }
 
-// Sends a statement to the scene's database, as another program would.
-pub fn execute_plainly(statement: sql.Statement) {
+// Sends statements to the scene's database in one transaction, as another program would.
+pub fn execute_together(statements: [sql.Statement]) {
   with db.Pool = db.new_pool(), db.Db = test_db.of_scene() {
-    _ = db.read_committed(tx => tx.execute_and_count(statement))
+    db.read_committed(tx => {
+      for statement in statements { _ = tx.execute_and_count(statement) }
+    })
   }
 }
 
-// The same, but it keeps the statement's locks for a while before it commits.
+pub fn execute_plainly(statement: sql.Statement) { execute_together([statement]) }
+
+// Keeps the statement's locks for a while before it commits.
 pub fn execute_and_linger(statement: sql.Statement, time: Duration) {
   var connection = test_db.of_scene()
   connection.idle_transaction_timeout = none

@@ -131,3 +131,42 @@ pub const depth = db.step(
       execute function check_moved_depth()
     """,
 )
+
+// Nothing leaves the trash but one whole branch at a time, and nothing else is ever deleted.
+pub const trash = db.step(
+  "check_trash",
+  """
+    -- The setting lasts until the transaction ends, and says what it has done so far.
+    create function check_relinking() returns trigger language plpgsql as $$
+    declare
+      earlier text := coalesce(current_setting('folders.relinked', true), '');
+      is_restore boolean := old.trashed_at is not null;
+    begin
+      perform from team where id = old.team_id for no key update;
+
+      if not is_restore and live_depth(old.id) is null then perform refuse('trash_is_sealed'); end if;
+      if earlier = 'restore' or (is_restore and earlier <> '') then
+        perform refuse('restore_stands_alone');
+      end if;
+
+      perform set_config('folders.relinked', case when is_restore then 'restore' else 'other' end, true);
+      return new;
+    end $$;
+
+    create trigger check_relinking before update on entry for each row
+      when (new.parent_id is distinct from old.parent_id or new.trashed_at is distinct from old.trashed_at)
+      execute function check_relinking();
+
+    -- Each deleted entry is the top of a trashed branch, or goes with its parent.
+    create function check_removed() returns trigger language plpgsql set jit = off as $$
+    begin
+      if exists (select parent_id from removed where trashed_at is null except select id from removed)
+      then perform refuse('only_trash_is_deleted'); end if;
+
+      return null;
+    end $$;
+
+    create trigger check_removed after delete on entry referencing old table as removed
+      for each statement execute function check_removed()
+    """,
+)
