@@ -1,4 +1,6 @@
 // The shape of a team's tree, as plain values. store.stet reads and writes it.
+part tree_laws
+
 import json { Json }
 import sql { Row }
 

@@ -1,0 +1,149 @@
+// What holds of a tree as it changes. Nothing calls this code, and `stet prove` proves it. A proof
+// can't see what a statement does, so each law starts from what triggers.stet has the database
+// check.
+part of tree
+
+// ## The trash
+
+// The entry is the top of this trashed branch, or is beneath it.
+spec fn Excerpt.is_trashed_with(self, id: Int, top_id: Int) -> Bool {
+  @reaches_top(id, top_id, max_depth)
+}
+
+spec fn Excerpt.reaches_top(self, id: Int, top_id: Int, levels: Int) -> Bool {
+  if levels < 0 { return false }
+  entry = @entries.get(id) else return false
+  if entry.trashed_at is not none { return id == top_id }
+  parent_id = entry.parent_id else return false
+  @reaches_top(parent_id, top_id, levels - 1)
+}
+
+spec fn stays_put(before: Excerpt, after: Excerpt, id: Int) -> Bool {
+  before.entries.get(id) is some(was)
+    and after.entries.get(id) is some(now)
+    and now.parent_id == was.parent_id
+    and now.trashed_at == was.trashed_at
+}
+
+// Any change that the database allows. It may add entries, do anything to live ones, and restore or
+// purge the one trashed branch that it names.
+spec fn is_allowed(before: Excerpt, after: Excerpt, named_id: Int) -> Bool {
+  every id: Int {
+    if before.entries.has(id) {
+      stays_put(before, after, id) or before.is_live(id) or before.is_trashed_with(id, named_id)
+    }
+  }
+}
+
+// Restoring a folder never revives something that was trashed separately before it. More than that,
+// what's in a trashed branch stays there and can't be found, through any number of changes, until
+// one of them names that very branch. Change n leads from trees[n] to trees[n + 1].
+pub proof fn only_its_own_restore_revives(
+  trees: [Excerpt],
+  named_ids: [Int],
+  id: Int,
+  top_id: Int,
+) {
+  require trees.size == named_ids.size + 1
+  require every n in 0..named_ids.size { is_allowed(trees[n], trees[n + 1], named_ids[n]) }
+  require trees[0].is_trashed_with(id, top_id) and not named_ids.has(top_id)
+  claim trees[named_ids.size].is_trashed_with(id, top_id)
+  claim trees[named_ids.size].locate(id) is none
+
+  last = named_ids.size
+  if last > 0 {
+    only_its_own_restore_revives(trees[..last], named_ids[..last - 1], id, top_id)
+    other_branches_stay(trees[last - 1], trees[last], named_ids[last - 1], id, top_id, max_depth)
+  }
+
+  is_in_one_place(trees[last], id, top_id, top_id, max_depth, max_depth)
+}
+
+// A restore that joins just the top to a live folder brings back all that was trashed with it, if
+// that isn't then too deep.
+pub proof fn restore_revives_its_branch(
+  before: Excerpt,
+  after: Excerpt,
+  id: Int,
+  top_id: Int,
+  levels: Int,
+  top_depth: Int,
+) {
+  require every other: Int {
+    if before.entries.has(other) and other != top_id { stays_put(before, after, other) }
+  }
+
+  require before.reaches_top(id, top_id, levels) and after.reaches_root(top_id, top_depth)
+  require levels + top_depth <= max_depth
+  claim after.is_live(id)
+
+  rejoins(before, after, id, top_id, levels, top_depth)
+  reaches_root_within(after, id, levels + top_depth, max_depth)
+}
+
+// What's in a trashed branch isn't live, and isn't in another.
+proof fn is_in_one_place(
+  tree: Excerpt,
+  id: Int,
+  top_id: Int,
+  other_id: Int,
+  levels: Int,
+  most: Int,
+) {
+  require tree.reaches_top(id, top_id, levels)
+  claim not tree.reaches_root(id, most)
+  claim if other_id != top_id { not tree.reaches_top(id, other_id, most) }
+
+  if tree.entries[id].trashed_at is none and tree.entries[id].parent_id is some(parent_id) {
+    is_in_one_place(tree, parent_id, top_id, other_id, levels - 1, most - 1)
+  }
+}
+
+proof fn other_branches_stay(
+  before: Excerpt,
+  after: Excerpt,
+  named_id: Int,
+  id: Int,
+  top_id: Int,
+  levels: Int,
+) {
+  require is_allowed(before, after, named_id) and named_id != top_id
+  require before.reaches_top(id, top_id, levels)
+  claim after.reaches_top(id, top_id, levels)
+
+  is_in_one_place(before, id, top_id, named_id, levels, max_depth)
+  if before.entries[id].trashed_at is none and before.entries[id].parent_id is some(parent_id) {
+    other_branches_stay(before, after, named_id, parent_id, top_id, levels - 1)
+  }
+}
+
+proof fn rejoins(
+  before: Excerpt,
+  after: Excerpt,
+  id: Int,
+  top_id: Int,
+  levels: Int,
+  top_depth: Int,
+) {
+  require every other: Int {
+    if before.entries.has(other) and other != top_id { stays_put(before, after, other) }
+  }
+
+  require before.reaches_top(id, top_id, levels) and after.reaches_root(top_id, top_depth)
+  claim after.reaches_root(id, levels + top_depth)
+
+  if id == top_id {
+    reaches_root_within(after, id, top_depth, levels + top_depth)
+  } else if before.entries[id].parent_id is some(parent_id) {
+    rejoins(before, after, parent_id, top_id, levels - 1, top_depth)
+  }
+}
+
+proof fn reaches_root_within(tree: Excerpt, id: Int, levels: Int, more: Int) {
+  require tree.reaches_root(id, levels) and levels <= more
+  claim tree.reaches_root(id, more)
+
+  if tree.entries[id].parent_id is some(parent_id) {
+    reaches_root_within(tree, parent_id, levels - 1, more - 1)
+  }
+}
