@@ -64,6 +64,24 @@ spec fn Excerpt.reaches_root(self, id: Int, levels: Int) -> Bool {
   @reaches_root(parent_id, levels - 1)
 }
 
+// No path has more than max_depth names, and no chain more than max_hops shortcuts. The database
+// refuses any write that would make this false (triggers.stet).
+spec fn Excerpt.is_within_limits(self) -> Bool {
+  every id: Int { @parents_end(id, max_depth) and @targets_end(id, max_hops) }
+}
+
+spec fn Excerpt.parents_end(self, id: Int, levels: Int) -> Bool {
+  entry = @entries.get(id) else return true
+  parent_id = entry.parent_id else return true
+  levels > 0 and @parents_end(parent_id, levels - 1)
+}
+
+spec fn Excerpt.targets_end(self, id: Int, hops: Int) -> Bool {
+  entry = @entries.get(id) else return true
+  target_id = entry.target_id else return true
+  hops > 0 and @targets_end(target_id, hops - 1)
+}
+
 // Each is followed by its parent.
 spec fn Excerpt.is_chain(self, lineage: [Entry]) -> Bool {
   every i in 1..lineage.size {
@@ -89,6 +107,10 @@ pub fn Excerpt.locate(self, id: Int) -> Place? {
   while lineage.size <= max_depth {
     // The entry is live just if the rest of the way up is.
     invariant @is_live(id) == @reaches_root(at, max_depth - lineage.size)
+    invariant if @is_within_limits() {
+      lineage.size <= max_depth and @parents_end(at, max_depth - lineage.size)
+    }
+
     invariant if lineage.last() is some(last) { last.parent_id == some(at) }
 
     entry = try @entries.get(at)
@@ -145,8 +167,9 @@ pub fn Excerpt.follow(self, id: Int) -> Lead {
   }
 
   var at = id
-  for hops in 0..=max_hops {
+  for hops in 0..max_hops + 1 {
     invariant @after_hops(id, hops) == some(at)
+    invariant if @is_within_limits() { hops <= max_hops and @targets_end(at, max_hops - hops) }
 
     place = @locate(at) else return :dead_end(at)
     at = place.entry().target_id else return :arrives(Arrival { place, hops })

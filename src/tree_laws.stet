@@ -3,6 +3,16 @@
 // check.
 part of tree
 
+// ## The limits
+
+// Finding an entry and following a shortcut both give an answer, in any tree that can be stored.
+pub fn walks_never_panic(tree: Excerpt, id: Int) {
+  proved require tree.is_within_limits()
+  claim never panics
+
+  _ = (tree.locate(id), tree.follow(id))
+}
+
 // ## The trash
 
 // The entry is the top of this trashed branch, or is beneath it.
