@@ -39,6 +39,8 @@ pub type Reason =
   | name_taken
   | over_quota
   | quota_below_usage
+  | too_deep
+  | too_many_hops
 
 // If an action's result would break several rules, the server may name any of them.
 pub data Refused { reasons: List<Reason> }
@@ -98,6 +100,10 @@ pub fn Model.folder_at(self, n: Int) -> Int? {
   }
 }
 
+fn Model.hops(self, n: Int) -> Int {
+  if @nodes[n].shape is :shortcut(target) { 1 + @hops(target) } else { 0 }
+}
+
 fn Model.check_is_live(self, n: Int) {
   if not @is_live(n) { fail refused(:not_found) }
 }
@@ -150,6 +156,7 @@ fn Model.broken_rules(self) -> List<Reason> {
     names = @children(n).map(child => @nodes[child].name.lower_ascii())
     if Set.of(names).size < names.size { reasons.push_unique(:name_taken) }
     if @nodes[n].quota is some(quota) and @usage(n) > quota { reasons.push_unique(:over_quota) }
+    if @folders_above(n).size > 100 { reasons.push_unique(:too_deep) }
   }
 
   reasons
@@ -160,7 +167,11 @@ pub fn Model.after(self, action: Action) -> Model {
   var next = self
   match action {
     :add(parent, name, shape) => {
-      if shape is :shortcut(target) { _ = @find_folder(target) }
+      if shape is :shortcut(target) {
+        _ = @find_folder(target)
+        if @hops(target) + 1 > 40 { fail refused(:too_many_hops) }
+      }
+
       next.nodes.push(Node { parent: @find_folder(parent), name, shape })
     }
     :resize(file, size) => {

@@ -5,26 +5,28 @@ import random
 import server/scenarios { Reply }
 import server/test_db
 import ./helpers { Team, all_rows, is_conflict, placed, test_keys, with_team }
-import ./model { Action, Model, Refused, Wish }
+import ./model { Action, Model, Reason, Refused, Shape, Wish }
 
 with scenarios
 with Keys, keys.KeyChecks = test_keys()
 
 // ## Choosing and sending changes
 
-// Usually a node that suits, and now and then any at all.
-fn pick(edit rng: random.Rng, model: Model, suits: fn(Int) -> Bool) -> Int {
-  if rng.below(8) == 0 { return rng.below(model.nodes.size) }
-  rng.choice(model.all().filter(n => suits(n))) else 0
+// Usually a node that suits, and now and then any at all. Those before `first` are left alone.
+fn pick(edit rng: random.Rng, model: Model, first: Int, suits: fn(Int) -> Bool) -> Int {
+  if rng.below(8) == 0 { return first + rng.below(model.nodes.size - first) }
+  rng.choice(model.all().filter(n => n >= first and suits(n))) else first
 }
 
 const some_names: List<Text> = ["a", "A", "b", "c", "d.txt", "e"]
 
 // Sizes, quotas and names are few, so that they often collide.
-fn random_action(edit rng: random.Rng, model: Model) -> Action {
-  node = pick(edit rng, model, n => model.is_live(n))
-  folder = pick(edit rng, model, n => model.folder_at(n) is not none)
-  trashed = pick(edit rng, model, n => model.is_in_trash(n))
+fn random_action(edit rng: random.Rng, model: Model, first: Int) -> Action {
+  node = pick(edit rng, model, first, n => model.is_live(n))
+  folder = pick(edit rng, model, first, n => model.folder_at(n) is not none)
+  trashed = pick(edit rng, model, first, n => model.is_in_trash(n))
+  link =
+    pick(edit rng, model, first, n => model.is_live(n) and model.nodes[n].shape is :shortcut(_))
   name = some_names[rng.below(some_names.size)]
   to = Wish {
     parent: if rng.below(4) == 0 { none } else { folder },
@@ -34,11 +36,12 @@ fn random_action(edit rng: random.Rng, model: Model) -> Action {
   match rng.below(23) {
     0..=2 => :add(folder, name, :folder)
     3..=5 => :add(folder, name, :file(rng.below(6)))
-    6 | 7 => :add(folder, name, :shortcut(node))
-    8 => :resize(pick(edit rng, model, n => model.nodes[n].shape is :file(_)), rng.below(9))
+    6 => :add(folder, name, :shortcut(node))
+    7 => :add(folder, name, :shortcut(link))
+    8 => :resize(pick(edit rng, model, first, n => model.nodes[n].shape is :file(_)), rng.below(9))
     9 | 10 => :set_quota(folder, max(model.usage(folder) + rng.below(6) - 1, 0))
-    11 => :set_quota(pick(edit rng, model, n => model.nodes[n].quota is not none), none)
-    12 | 13 if model.nodes.size < 60 => :copy_to(node, to)
+    11 => :set_quota(pick(edit rng, model, first, n => model.nodes[n].quota is not none), none)
+    12 | 13 if model.nodes.size < first + 60 => :copy_to(node, to)
     14..=16 => :trash(node)
     17 => :restore(trashed, Wish { parent: none, name: none })
     18 => :restore(trashed, to)
@@ -113,11 +116,12 @@ fn expect_refused(reply: Reply, refused: Refused) {
   }
 }
 
-// Compares every live entry, and learns the ids of new nodes.
-fn expect_same_tree(team: Team, model: Model, edit ids: Map<Int, Int>) {
+// Compares every live entry from `first` on, and learns the ids of new nodes.
+fn expect_same_tree(team: Team, model: Model, edit ids: Map<Int, Int>, first: Int) {
   var seen = Map.of_pairs([(0, json.decode<Shown>(team.get("/entries/{team.root}").body))])
   for folder in model.branch(0).filter(n => model.nodes[n].shape is :folder) {
     children = model.children(folder).sorted_by(n => model.nodes[n].name.lower_ascii())
+    if folder < first and children.all(n => n < first) { continue }
     listed = items<Shown>(team.get("/entries/{ids[folder]}/children"))
     expect listed.size == children.size
     for at, n in children {
@@ -127,6 +131,7 @@ fn expect_same_tree(team: Team, model: Model, edit ids: Map<Int, Int>) {
   }
 
   for n, entry in seen {
+    if n < first { continue }
     expect entry == shown(model, ids, n)
     if model.nodes[n].shape is :shortcut(_) {
       expect json.decode<Shown>(team.get("/entries/{entry.id}").body) == entry
@@ -233,35 +238,81 @@ fn node_in_reply(model: Model, action: Action) -> Int? {
 
 // ## The runs
 
-fn take_random_step(team: Team, edit rng: random.Rng, edit model: Model, edit ids: Map<Int, Int>) {
-  (action, rows_before) = (random_action(edit rng, model), all_rows())
-  (reply, subject) = (send(team, ids, action), node_in_reply(model, action))
-  model = model.after(action) catch refused {
+// A server and a model that have been sent the same changes.
+data Run { team: Team, rng: random.Rng, model: Model, ids: Map<Int, Int>, first: Int = 0 }
+
+fn Run.new(team: Team, seed: Int) -> Run {
+  Run { team, rng: random.new(seed), model: Model {}, ids: Map.of_pairs([(0, team.root)]) }
+}
+
+// Returns the reasons why the change was refused, if it was.
+fn Run.step(edit self, action: Action) -> List<Reason> {
+  rows_before = all_rows()
+  (reply, subject) = (send(@team, @ids, action), node_in_reply(@model, action))
+  @model = @model.after(action) catch refused {
     expect_refused(reply, refused)
     expect all_rows() == rows_before
-    return
+    return refused.reasons
   }
 
-  expect_same_tree(team, model, edit ids)
+  expect_same_tree(@team, @model, edit @ids, @first)
   if subject is some(node) {
     expect reply.status() == if action is :add(_, _, _) | :copy_to(_, _) { 201 } else { 200 }
-    expect json.decode<Shown>(reply.body) == shown(model, ids, node)
+    expect json.decode<Shown>(reply.body) == shown(@model, @ids, node)
   } else {
     expect reply.status() == 204
   }
 
-  expect_same_trash(team, model, ids)
-  expect_same_broken_shortcuts(team, model, ids)
-  expect_same_resolution(team, model, ids, random_path(edit rng, model))
-  folder = pick(edit rng, model, n => model.folder_at(n) is not none)
-  expect_same_usage_report(team, model, ids, folder, 1 + rng.below(4))
+  expect_same_trash(@team, @model, @ids)
+  expect_same_broken_shortcuts(@team, @model, @ids)
+  expect_same_resolution(@team, @model, @ids, random_path(edit @rng, @model))
+  folder = pick(edit @rng, @model, @first, n => @model.folder_at(n) is not none)
+  expect_same_usage_report(@team, @model, @ids, folder, 1 + @rng.below(4))
+  []
+}
+
+fn Run.random_step(edit self) -> List<Reason> {
+  action = random_action(edit @rng, @model, @first)
+  @step(action)
 }
 
 test "the server agrees with a plain model, and a refusal changes nothing" {
   set_time_limit(5m)
-  var rng = random.new(each(0..8))
+  seed = each(0..8)
   with_team(team => {
-    var model = Model {}, ids = Map.of_pairs([(0, team.root)])
-    for _ in 0..150 { take_random_step(team, edit rng, edit model, edit ids) }
+    var run = Run(team, seed)
+    for _ in 0..150 { _ = run.random_step() }
+  })
+}
+
+// Adds a node without comparing the rest.
+fn Run.grow(edit self, parent: Int, shape: Shape) -> Int {
+  node = @model.nodes.size
+  action: Action = :add(parent, "n{node}", shape)
+  @ids[node] = send(@team, @ids, action).int_at("id")
+  @model = @model.after(action)
+  node
+}
+
+test "it also agrees at the bottom of the deepest tree, and the end of the longest chain" {
+  set_time_limit(5m)
+  seed = each(0..2)
+  with_team(team => {
+    var run = Run(team, seed), bottom = 0
+    for _ in 0..97 { bottom = run.grow(bottom, :folder) }
+    var link = bottom
+    for _ in 0..38 { link = run.grow(0, :shortcut(link)) }
+
+    // The steps act on the last two of each, and on what they add.
+    run.first = run.model.nodes.size
+    for _ in 0..2 {
+      bottom = run.grow(bottom, :folder)
+      link = run.grow(0, :shortcut(link))
+    }
+
+    expect run.step(:add(0, "a", :shortcut(link))) == [:too_many_hops]
+    var reasons = List<Reason>()
+    for _ in 0..80 { reasons.append(run.random_step()) }
+    expect reasons.has(:too_deep)
   })
 }
