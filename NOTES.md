@@ -46,4 +46,5 @@
 - Limits: 100 names in a path, 40 shortcuts in a chain, 200,000 entries in a team (with its trash),
   2^53 - 1 bytes in a team, and 100 teams created by one account.
 - A team's changes take turns. A request that has queued for 25 seconds, as it might behind a very
-  large copy or purge, gets 503 `team_busy` and can be sent again.
+  large copy or purge, gets 503 `team_busy` and can be sent again. Only the team's members queue,
+  so nobody else gets that, or waits for their 404.

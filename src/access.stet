@@ -137,6 +137,14 @@ Memberships is tables.Admits {
   member_column = "account"
 }
 
+// Only for choosing who queues (turns.stet), which comes before any caller is admitted. It gives
+// access to nothing.
+pub fn is_caller_in(edit arrived: http.Arrived<Text>, team: Int) -> Bool {
+  account = arrived.caller() else return false
+  own = Memberships.whole().any_owner_read<Membership>("team_id = {team} and account = {account}")
+  db.one<Membership>("select * from {own} own") is not none
+}
+
 // Adds a team, and returns the user as its only member.
 pub fn add_team(user: SignedIn<Text>, edit tx: Tx, name: Str) -> Member {
   team = Teams.add_tenant(edit tx, "name = {name}")

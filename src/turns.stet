@@ -5,6 +5,7 @@
 import error
 import server/http
 import server/slots
+import ./access
 
 pub const max_body = 65_536
 
@@ -19,9 +20,13 @@ pub ByTeam is http.Order<Text> {
     route = arrived.require_route()
     team = team_in_path(arrived, route) else return arrived.run(steps, route)
 
-    // Neither a stranger nor a slow sender gets to hold a slot.
+    // A slow sender doesn't get to hold a slot.
     arrived.require_caller()
     arrived.read_body(steps, max_body)
+
+    // An outsider goes straight to the route's refusal, since a wait would show that the team is
+    // busy.
+    if not access.is_caller_in(edit arrived, team) { return arrived.run(steps, route) }
 
     (queue, at_once) = if arrived.request().method is "GET" | "HEAD" {
       ("reads of {team}", reads_at_once)

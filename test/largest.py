@@ -2,7 +2,7 @@
 """Runs the built server at its limits: the longest paths, and a team that's nearly full."""
 import time
 from concurrent.futures import ThreadPoolExecutor
-from service import MAX_DEPTH, MAX_HOPS, Team, run
+from service import MAX_DEPTH, MAX_HOPS, Team, call, run
 
 
 def longest_paths():
@@ -56,7 +56,8 @@ def fullest_team():
 
 
 def purge_amid_other_requests(team, id):
-    """While a long change holds up its team's others, they mustn't take every database connection."""
+    """While a long change holds up its team's others, they mustn't take every database connection,
+    or hold up an outsider."""
     neighbor = Team("neighbor")
     with ThreadPoolExecutor(41) as pool:
         purge = pool.submit(team.send, 204, "DELETE", f"/trash/{id}")
@@ -65,7 +66,8 @@ def purge_amid_other_requests(team, id):
         time.sleep(0.5)
         neighbor.add("files", neighbor.root, "a", size=1)
         assert team.usage(team.root) == 0
-        assert not purge.done(), "those two requests had to wait for the purge"
+        assert call(neighbor.token, "POST", f"/teams/{team.id}/entries/{id}/trash")[0] == 404
+        assert not purge.done(), "those three requests had to wait for the purge"
         purge.result()
         added = sum(request.result() for request in waiting)
     assert team.usage(team.root) == added

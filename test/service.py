@@ -37,7 +37,7 @@ class Team:
         """Adds a file of one byte to the root, and says whether it did before its time ran out."""
         file = {"parent_id": self.root, "name": name, "size": 1}
         status, reply = call(self.token, "POST", f"/teams/{self.id}/files", file)
-        assert status in (201, 503), (status, reply)
+        assert status == 201 or (status, reply.get("code")) == (503, "team_busy"), (status, reply)
         return status == 201
 
     def usage(self, id):

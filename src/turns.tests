@@ -1,0 +1,113 @@
+import keys
+import tasks
+import server/scenarios { Reply, anonymous }
+import ./helpers { Team, execute_and_linger, new_team, operator, sign_up, test_keys, with_team }
+
+with scenarios
+with Keys, keys.KeyChecks = test_keys()
+
+// Runs `meanwhile` when two of the team's changes are stuck, as they would be behind a long purge.
+// They stay so for longer than a request will queue.
+fn while_busy(team: Team, meanwhile: concurrent fn()) {
+  _ = tasks.map_index(4, i => {
+    _ = tasks.sleep(100ms * i)
+    match i {
+      0 => execute_and_linger("update team set name = name where root_id = {team.root}", 28s)
+      1 | 2 => expect team.add_file(team.root, "stuck {i}", 1).status() == 201
+      else => meanwhile()
+    }
+  })
+}
+
+fn without_waiting(request: fn() -> Reply) -> Reply {
+  start = Clock.now()
+  reply = request()
+  expect Clock.now() - start < 1s
+  reply
+}
+
+test "a member's change that has queued for 25 seconds gets team_busy, and can be sent again" {
+  with_team(team => {
+    member = team.joined_by("bo", "member")
+    while_busy(team, () => {
+      start = Clock.now()
+      reply = member.add_file(team.root, "a", 5)
+      expect 25s <= Clock.now() - start < 26s
+      expect reply.status() == 503 and reply.text_at("code") == "team_busy"
+      expect reply.header("retry-after") == "5"
+    })
+
+    expect team.usages([team.root]) == [2]
+    expect member.add_file(team.root, "a", 5).status() == 201
+  })
+}
+
+test "a busy team's reads don't wait, and nor do its members' other teams" {
+  with_team(team => {
+    other = new_team(team.client)
+    while_busy(team, () => {
+      expect without_waiting(() => team.get("/entries/{team.root}")).status() == 200
+      expect without_waiting(() => other.add_file(other.root, "a", 1)).status() == 201
+    })
+  })
+}
+
+test "whoever isn't in a team can't tell that it's busy" {
+  with_team(team => {
+    (stranger, leaver) = (new_team(sign_up("bo")), team.joined_by("cy", "member"))
+    _ = team.delete("/members/cy")
+    outsiders = [stranger.client, leaver.client, operator(), anonymous()].map(client => Team {
+      ..team,
+      client,
+    })
+
+    when_idle = outsiders.map(outsider => outsider.add_file(team.root, "a", 1))
+    expect when_idle.map(reply => reply.status()) == [404, 404, 404, 401]
+
+    while_busy(team, () => {
+      for at, outsider in outsiders {
+        reply = without_waiting(() => outsider.add_file(team.root, "a", 1))
+        expect reply.status() == when_idle[at].status() and reply.body == when_idle[at].body
+      }
+    })
+  })
+}
+
+test "when a team's reads are stuck, only a member's read gets team_busy" {
+  with_team(team => {
+    (outsider, root) = (Team { ..team, client: sign_up("bo") }, "/entries/{team.root}")
+    _ = tasks.map_index(6, i => {
+      _ = tasks.sleep(100ms * i)
+      match i {
+        0 => execute_and_linger("lock table entry", 28s)
+        1..=4 => expect team.get(root).status() == 200
+        else => {
+          expect without_waiting(() => outsider.get(root)).status() == 404
+          expect team.get(root).text_at("code") == "team_busy"
+        }
+      }
+    })
+  })
+}
+
+test "a member who is removed while their change waits gets 404, and changes nothing" {
+  with_team(team => {
+    member = team.joined_by("bo", "member")
+    _ = tasks.map_index(4, i => {
+      _ = tasks.sleep(100ms * i)
+      if i == 0 {
+        execute_and_linger(
+          """
+            with locked as (update team set name = name returning id)
+            delete from membership where account = 'bo' and team_id in (select id from locked)
+            """,
+          5s,
+        )
+      } else {
+        expect member.add_file(team.root, "late {i}", 1).status() == 404
+      }
+    })
+
+    expect team.usages([team.root]) == [0]
+  })
+}
