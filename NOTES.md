@@ -44,7 +44,8 @@
 - An owner can add any account to the team without asking it. Anyone can leave but the last owner.
 - An account's name is 1 to 64 of a-z, 0-9, `-` and `_`, and a team's is 1 to 100 characters.
 - Limits: 100 names in a path, 40 shortcuts in a chain, 200,000 entries in a team (with its trash),
-  2^53 - 1 bytes in a team, and 100 teams created by one account.
+  2^53 - 1 bytes in a team, and 100 teams created by one account. An entry's id is never used again,
+  and a team that has used 999,999,999 gets `too_many_entries`.
 - A team's changes take turns. A request that has queued for 25 seconds, as it might behind a very
   large copy or purge, gets 503 `team_busy` and can be sent again. Only the team's members queue,
   so nobody else gets that, or waits for their 404.

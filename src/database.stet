@@ -154,5 +154,17 @@ pub Migrations is db.Schema {
     db.step("expect_small_folders", "alter table entry alter parent_id set (n_distinct = -0.1)"),
     triggers.depth,
     triggers.trash,
+    // Each team numbers its own entries (store.stet), and the sequence is left with the ids below
+    // all of those, for roots. An older build would give a shortcut a lower id than its target's.
+    db.step(
+      "number_entries_by_team",
+      """
+        alter table team
+          add ids_used bigint not null default 0,
+          add constraint ids_used_in_range check (ids_used between 0 and 999999999);
+        alter sequence entry_id_seq maxvalue 999999999
+        """,
+    ).block_rollback(),
+    db_rules.on_update("ids_are_never_reused", "team", "new.ids_used >= old.ids_used"),
   ]
 }

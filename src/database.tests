@@ -120,6 +120,14 @@ test "a team's count of entries stays in range" {
   })
 }
 
+test "a team's next id stays in its own range, and never goes back" {
+  with_team(team => {
+    _ = team.folder(team.root, "a")
+    expect is_refused_by("ids_used_in_range", "update team set ids_used = 1000000000")
+    expect is_refused_by("ids_are_never_reused", "update team set ids_used = 0")
+  })
+}
+
 test "a shortcut's target is a folder or a shortcut of its own team" {
   with_team(team => {
     other = new_team(team.client)

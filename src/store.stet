@@ -143,14 +143,22 @@ fn check_depth(folder: Place, levels: Int) {
 
 const max_entries = 200_000
 
-fn count_new_entries(edit tx: Tx, member: Member, count: Int) {
-  changed = tx.execute_and_count("""
-    update {member.team_row()} set entry_count = entry_count + {count}
-    where entry_count <= {max_entries - count}
+// Each team has a range of ids to itself, so that they say nothing of what other teams add.
+const ids_per_team = 1_000_000_000
+
+// Counts new entries toward the team's limits, and returns their ids. Those are in order, and above
+// any that the team has had.
+fn reserve_ids(edit tx: Tx, member: Member, count: Size) -> List<Int> {
+  last = tx.execute_one<Int>("""
+    update {member.team_row()} set entry_count = entry_count + {count}, ids_used = ids_used + {count}
+    where entry_count <= {max_entries - count} and ids_used < {ids_per_team - count}
+    returning id * {ids_per_team} + ids_used
     """)
-  if changed == 0 {
-    fail error.conflict("a team may have at most {max_entries} entries", code: "too_many_entries")
-  }
+    else fail error.conflict(
+      "a team may have at most {max_entries} entries, and make fewer than {ids_per_team} in all",
+      code: "too_many_entries",
+    )
+  List.filled_by(count, i => last - count + 1 + i)
 }
 
 // Every change of usage goes through here, so every enclosing quota is asked.
@@ -181,13 +189,12 @@ pub fn add(edit tx: Tx, member: Member, parent_id: Int, new: NewEntry) -> Place 
   folder = find_folder(edit tx, member, parent_id)
   check_name_is_free(edit tx, member, folder, new.name)
   check_depth(folder, 1)
-  count_new_entries(edit tx, member, 1)
+  id = reserve_ids(edit tx, member, 1)[0]
   shift_bytes(edit tx, member, new.bytes, [], folder.lineage)
-  id = row.required(tx.execute_one<Int>("""
-    insert into {member.editable_entries()} (parent_id, kind, name, name_key, bytes, target_id)
-    values ({folder.id()}, {new.kind}, {new.name}, {names.key(new.name)}, {new.bytes}, {new.target_id})
-    returning id
-    """))
+  tx.execute("""
+    insert into {member.editable_entries()} (id, parent_id, kind, name, name_key, bytes, target_id)
+    values ({id}, {folder.id()}, {new.kind}, {new.name}, {names.key(new.name)}, {new.bytes}, {new.target_id})
+    """)
   find(edit tx, member, id)
 }
 
@@ -271,12 +278,9 @@ pub fn copy_branch(edit tx: Tx, member: Member, source: Place, folder: Place, na
   originals = tx.all<Outline>(
     "select id, parent_id, target_id, bytes from {branch(member, source.id())} branch order by id"
   )
-  count_new_entries(edit tx, member, originals.size)
+  new_ids = reserve_ids(edit tx, member, originals.size)
   shift_bytes(edit tx, member, source.entry().bytes, [], folder.lineage)
 
-  new_ids = tx.execute_all<Int>(
-    "select nextval('entry_id_seq') as id from generate_series(1, {originals.size}) order by id"
-  )
   outlines = copies.of_branch(originals, new_ids, source.id(), folder.id())
   tx.execute("""
     insert into {member.editable_entries()} (id, parent_id, target_id, bytes, kind, name, name_key)

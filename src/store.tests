@@ -1,0 +1,67 @@
+// How entries get their ids. The rest of the store is tested through each module's routes.
+import keys
+import server/db { Schema }
+import server/scenarios
+import server/test_db
+import ./database
+import ./helpers {
+  Team, execute_plainly, is_conflict, new_team, operator, test_keys, with_team, with_token,
+}
+import ./main
+
+with scenarios
+with Keys, keys.KeyChecks = test_keys()
+
+test "a team's ids follow on from each other, whatever it purges and other teams add" {
+  with_team(team => {
+    other = new_team(team.client)
+    first = team.folder(team.root, "a")
+    _ = other.copy_to(other.folder(other.root, "a"), other.root)
+    expect team.file(first, "b", 1) == first + 1
+    expect team.copy_to(first, team.root).int_at("id") == first + 2
+
+    _ = team.trash(first + 2)
+    expect team.delete("/trash/{first + 2}").status() == 204
+    expect team.shortcut(team.root, "c", first) == first + 4
+  })
+}
+
+test "a team that runs out of ids doesn't take the next team's" {
+  with_team(team => {
+    next = new_team(team.client)
+    branch = team.folder(team.root, "branch")
+    _ = team.file(branch, "a", 1)
+    execute_plainly("update team set ids_used = 999999998 where root_id = {team.root}")
+
+    expect is_conflict(team.copy_to(branch, team.root), "too_many_entries")
+    expect team.file(team.root, "last", 1) < next.file(next.root, "first", 1)
+    expect is_conflict(team.add_file(team.root, "more", 1), "too_many_entries")
+  })
+}
+
+// Its entries were numbered by the sequence, and its shortcut's target has been purged.
+const old_team: Sql = """
+  insert into account (name, token_hash) values ('ann', '');
+  with new_team as (insert into team (name, entry_count) values ('old', 3)),
+    new_owner as (insert into membership values (1, 'ann', 'owner'))
+  insert into entry (id, team_id, parent_id, kind, name, name_key, bytes, target_id) values
+    (1, 1, null, 'folder', '', '', 5, null),
+    (2, 1, 1, 'folder', 'art', 'art', 5, null),
+    (3, 1, 2, 'file', 'a', 'a', 5, null),
+    (5, 1, 2, 'shortcut', 'broken', 'broken', 0, 4);
+  select setval('entry_id_seq', 5)
+  """
+
+test "a team from the first release keeps its ids, and works beside new entries" {
+  steps = database.Migrations.steps
+  test_db.run(main.main, steps[..8], inserts: [old_team], () => {
+    token = operator().post("/accounts/ann/token", "").text_at("token")
+    team = Team { client: with_token("ann", token), path: "/teams/1", root: 1 }
+    twin = team.copy_to(2, team.root).int_at("id")
+    _ = (team.shortcut(2, "new", twin), team.shortcut(twin, "old", 2))
+    expect team.resolve("/art/new/old/a").int_at("id") == 3
+    expect is_conflict(team.resolve("/art/new/broken"), "leads_nowhere")
+    expect team.usages([team.root]) == [10]
+    expect new_team(team.client).root == 6
+  })
+}
