@@ -19,8 +19,8 @@
    and overwrites nothing, and only an administrator's purge destroys anything.
 5. Following a shortcut always ends, either at a live folder of the same team or with the reason
    why it leads nowhere.
-6. Nobody sees or changes the files of a team that they aren't in, and only administrators change
-   quotas.
+6. Nobody sees or changes the files of a team that they aren't in, and no reply to them depends on
+   those files, not even an id. Only administrators change quotas.
 
 ## Other rules
 - A name is 1 to 255 bytes, with no slash, control character or space at either end, and isn't `.`
