@@ -125,13 +125,14 @@ pub fn execute_together(statements: [sql.Statement]) {
 
 pub fn execute_plainly(statement: sql.Statement) { execute_together([statement]) }
 
-// Keeps the statement's locks for a while before it commits.
+// Keeps the statement's locks for a while, with those that the checks at its commit take.
 pub fn execute_and_linger(statement: sql.Statement, time: Duration) {
   var connection = test_db.of_scene()
   connection.idle_transaction_timeout = none
   with db.Pool = db.new_pool(), db.Db = connection {
     db.transaction_no_retry(tx => {
       _ = tx.execute_and_count(statement)
+      _ = tx.execute_and_count("set constraints all immediate")
       _ = tasks.sleep(time)
     })
   }

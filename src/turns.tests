@@ -1,4 +1,5 @@
 import keys
+import sql
 import tasks
 import server/scenarios { Reply, anonymous }
 import ./helpers { Team, execute_and_linger, new_team, operator, sign_up, test_keys, with_team }
@@ -109,5 +110,22 @@ test "a member who is removed while their change waits gets 404, and changes not
     })
 
     expect team.usages([team.root]) == [0]
+  })
+}
+
+// Runs `meanwhile` when a statement is taking long to commit, as a large copy does.
+fn while_committing(statement: sql.Statement, meanwhile: concurrent fn()) {
+  _ = tasks.map_index(2, i => {
+    _ = tasks.sleep(100ms * i)
+    if i == 0 { execute_and_linger(statement, 10s) } else { meanwhile() }
+  })
+}
+
+test "a change doesn't wait for another team's to commit" {
+  with_team(team => {
+    (other, folder) = (new_team(sign_up("bo")), team.folder(team.root, "a"))
+    while_committing("update entry set name = 'A' where id = {folder}", () => {
+      expect without_waiting(() => other.add_file(other.root, "a", 1)).status() == 201
+    })
   })
 }
