@@ -129,3 +129,29 @@ test "a change doesn't wait for another team's to commit" {
     })
   })
 }
+
+// A rule from db_rules locks rows of st_rule_turns, which it picks by a short hash. A large copy
+// would take a tenth of them, so even a rule that stays within one team would hold up others.
+test "no kind of change to a tree takes a lock that teams share" {
+  with_team(team => {
+    while_committing("lock table st_rule_turns", () => {
+      start = Clock.now()
+      folder = team.folder(team.root, "folder")
+      file = team.file(team.root, "file", 1)
+      replies = [
+        team.add_shortcut(folder, "link", folder),
+        team.resize(file, 2),
+        team.set_quota(folder, 9),
+        team.move(file, folder),
+        team.copy_to(folder, folder),
+        team.delete("/entries/{folder}/quota"),
+        team.trash(folder),
+        team.restore(folder),
+        team.trash(folder),
+        team.delete("/trash/{folder}"),
+      ]
+      expect replies.all(reply => reply.status() is 200 | 201 | 204)
+      expect Clock.now() - start < 1s
+    })
+  })
+}
