@@ -2,7 +2,9 @@
 import keys
 import sql
 import tasks
+import server/db
 import server/scenarios
+import server/test_db
 import ./helpers {
   all_rows, execute_and_linger, execute_plainly, execute_together, new_team, test_keys, with_team,
 }
@@ -62,6 +64,42 @@ test "the database refuses a write that would break a rule" {
     )
     expect all_rows() == before
   })
+}
+
+test "usage has to add up in every folder that a write touches, but only by the commit" {
+  with_team(team => {
+    (from, to) = (team.folder(team.root, "from"), team.folder(team.root, "to"))
+    file = team.file(from, "file", 5)
+    change: List<sql.Statement> = match each(0..5) {
+      0 => [insertion(to, "file", 3), growing([to], 3), growing([team.root], 3)]
+      1 => [growing([file], 3), growing([from], 3), growing([team.root], 3)]
+      2 => [moving(file, to), growing([from, team.root], -5), growing([to, team.root], 5)]
+      3 => [trashing(file), growing([from], -5), growing([team.root], -5)]
+      else => {
+        _ = team.trash(file)
+        [moving(file, to), growing([to], 5), growing([team.root], 5)]
+      }
+    }
+
+    for left_out in 0..change.size {
+      expect are_refused_by("usage_adds_up", change[..left_out] + change[left_out + 1..])
+    }
+
+    execute_together(change)
+  })
+}
+
+test "a new folder can't come with usage" {
+  with_team(team => {
+    expect are_refused_by("usage_adds_up", [
+      insertion(team.root, "folder", 3),
+      growing([team.root], 3),
+    ])
+  })
+}
+
+fn growing(ids: [Int], bytes: Int) -> sql.Statement {
+  "update entry set bytes = bytes + {bytes} where id = any({ids})"
 }
 
 test "only a folder holds anything, so no bytes can hide from a quota" {
@@ -229,6 +267,37 @@ test "two moves that each fit can't go too deep together, in one statement or at
       _ = tasks.sleep(1s)
       expect is_refused_by("live_within_100_levels", moving(tops[2], bottoms[1]))
     })
+  })
+}
+
+test "two folders can't go into each other, even by a writer that reads an old snapshot" {
+  with_team(team => {
+    (a, b) = (team.folder(team.root, "a"), team.folder(team.root, "b"))
+    (in_a, in_b) = (team.nest(a, 1), team.nest(b, 1))
+    is_serializable = each(false, true)
+    _ = tasks.map_index(2, i => if i == 0 {
+      execute_and_linger(moving(a, in_b), 2s)
+    } else {
+      _ = tasks.sleep(1s)
+      with db.Pool = db.new_pool(), db.Db = test_db.of_scene() {
+        refusal = {
+          if is_serializable {
+            db.serializable(tx => tx.execute(moving(b, in_a)))
+          } else {
+            db.read_committed(tx => tx.execute(moving(b, in_a)))
+          }
+
+          Text()
+        } catch e {
+          "{e.detail()}"
+        }
+
+        expect refusal.contains("never_inside_itself")
+      }
+    })
+
+    expect team.path_of(in_a) == "/b/d/a/d"
+    expect is_refused_by("never_inside_itself", moving(a, a))
   })
 }
 
