@@ -166,5 +166,9 @@ pub Migrations is db.Schema {
         """,
     ).block_rollback(),
     db_rules.on_update("ids_are_never_reused", "team", "new.ids_used >= old.ids_used"),
+    triggers.loops,
+    db_rules.drop("never_inside_itself"),
+    triggers.usage,
+    db_rules.drop("usage_adds_up"),
   ]
 }

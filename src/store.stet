@@ -170,7 +170,6 @@ fn shift_bytes(edit tx: Tx, member: Member, bytes: ByteCount, from: [Entry], to:
     )
   }
 
-  // The database adds up a folder's children whenever it's written, so don't write it for nothing.
   if bytes == 0 { return }
   entries = member.editable_entries()
   tx.execute("update {entries} set bytes = bytes - {bytes} where id = any({shift.losing})")

@@ -1,8 +1,8 @@
 // Rules about the shape of a tree, which the database checks whoever writes. These are migrations,
 // so don't edit one that has been released.
 //
-// They aren't db_rules, because those are checked a row at a time, and one that walks a tree makes
-// all teams take turns to commit. A large copy would then be slower, and hold up everyone. These
+// They aren't db_rules, because those are checked a row at a time, and one that reads other rows
+// takes locks that all teams share. A large copy would then be slower, and hold up everyone. These
 // lock only the team's row. Postgres keeps the plan that it made for the first statement, however
 // small that and the table were, so they walk by `lateral`, compare sets by `except` and never
 // scan.
@@ -168,5 +168,84 @@ pub const trash = db.step(
 
     create trigger check_removed after delete on entry referencing old table as removed
       for each statement execute function check_removed()
+    """,
+)
+
+// No folder ends up inside itself. check_new_depths sees to that for new ones.
+pub const loops = db.step(
+  "check_loops",
+  """
+    create function check_not_inside_itself() returns trigger language plpgsql
+    set enable_seqscan = off set jit = off as $$
+    begin
+      -- A lock alone wouldn't stop a transaction whose snapshot is older than another's move.
+      update team set name = name where id = old.team_id;
+
+      if exists (
+        with recursive above (id) as (
+          select new.parent_id
+          union
+          select (select parent_id from entry where entry.id = above.id) from above)
+        select from above where above.id = old.id)
+      then perform refuse('never_inside_itself'); end if;
+
+      return new;
+    end $$;
+
+    create trigger check_not_inside_itself before update on entry for each row
+      when (new.parent_id is not null and new.parent_id is distinct from old.parent_id)
+      execute function check_not_inside_itself()
+    """,
+)
+
+// Each folder's usage is the sum of its children's. A change takes several statements, so each notes
+// the folders that it touched, and they're added up at the commit. That needs no lock, since two
+// changes that each keep a sum right also do together.
+pub const usage = db.step(
+  "check_usage",
+  """
+    create unlogged table usage_to_check (id bigserial primary key, folder_ids bigint[] not null);
+
+    create function note_usage_to_check() returns trigger language plpgsql set jit = off as $$
+    declare ids bigint[];
+    begin
+      if tg_op = 'INSERT' then
+        ids := array(select id from written where kind = 'folder' union select parent_id from written);
+      else
+        ids := array(
+          select distinct unnest(array[id, parent_id]) from (
+            (select id, parent_id, bytes from written except select id, parent_id, bytes from replaced)
+            union all
+            (select id, parent_id, bytes from replaced except select id, parent_id, bytes from written)
+          ) changed);
+      end if;
+
+      if cardinality(ids) > 0 then insert into usage_to_check (folder_ids) values (ids); end if;
+      return null;
+    end $$;
+
+    -- A delete needs no note, since check_removed lets no folder outlast a child that's deleted.
+    create trigger note_added_usage after insert on entry referencing new table as written
+      for each statement execute function note_usage_to_check();
+    create trigger note_changed_usage after update on entry
+      referencing old table as replaced new table as written
+      for each statement execute function note_usage_to_check();
+
+    create function check_usage() returns trigger language plpgsql
+    set enable_seqscan = off set jit = off as $$
+    begin
+      if exists (
+        select from unnest(new.folder_ids) as noted (id),
+          lateral (select id, kind, bytes from entry where entry.id = noted.id offset 0) folder
+        where folder.kind = 'folder'
+          and folder.bytes <> (select coalesce(sum(bytes), 0) from entry where parent_id = folder.id))
+      then perform refuse('usage_adds_up'); end if;
+
+      delete from usage_to_check where id = new.id;
+      return null;
+    end $$;
+
+    create constraint trigger check_usage after insert on usage_to_check
+      deferrable initially deferred for each row execute function check_usage()
     """,
 )
