@@ -155,3 +155,18 @@ test "no kind of change to a tree takes a lock that teams share" {
     })
   })
 }
+
+test "an account that's busy in many teams doesn't shut out other accounts" {
+  with_team(team => {
+    busy = List.filled_by(10, _ => new_team(team.client))
+    other = new_team(sign_up("bo"))
+    while_committing("update team set name = name where root_id <> {other.root}", () => {
+      _ = tasks.map_index(21, i => if i < 20 {
+        expect busy[i / 2].add_file(busy[i / 2].root, "stuck {i}", 1).status() == 201
+      } else {
+        _ = tasks.sleep(1s)
+        expect without_waiting(() => other.get("/entries/{other.root}")).status() == 200
+      })
+    })
+  })
+}
