@@ -2,7 +2,9 @@ import keys
 import sql
 import tasks
 import server/scenarios { Reply, anonymous }
-import ./helpers { Team, execute_and_linger, new_team, operator, sign_up, test_keys, with_team }
+import ./helpers {
+  Team, execute_and_linger, new_team, operator, sign_up, test_keys, with_server, with_team,
+}
 
 with scenarios
 with Keys, keys.KeyChecks = test_keys()
@@ -166,6 +168,28 @@ test "an account that's busy in many teams doesn't shut out other accounts" {
       } else {
         _ = tasks.sleep(1s)
         expect without_waiting(() => other.get("/entries/{other.root}")).status() == 200
+      })
+    })
+  })
+}
+
+test "however an account spreads slow requests over teams, they all finish and others don't wait" {
+  (team_count, reads) = (each(1, 4, 24), each(0, 12, 24))
+  with_server(() => {
+    (ann, other) = (sign_up("ann"), new_team(sign_up("bo")))
+    teams = List.filled_by(team_count, _ => new_team(ann))
+    while_committing("lock table entry", () => {
+      _ = tasks.map_index(25, i => {
+        team = teams[i % team_count]
+        if i < reads {
+          expect team.get("/entries/{team.root}").status() == 200
+        } else if i < 24 {
+          expect team.add_file(team.root, "stuck {i}", 1).status() == 201
+        } else {
+          _ = tasks.sleep(1s)
+          expect without_waiting(() => other.get("/members")).status() == 200
+          expect without_waiting(() => other.set_role("ann", "member")).status() == 204
+        }
       })
     })
   })
