@@ -1,4 +1,4 @@
-// Keeps one team from using up the database's connections.
+// Keeps one team, or one account, from using up the database's connections.
 //
 // A change that's waiting for its team's lock holds a connection, so a few of them behind one long
 // copy would shut out every other team. Here they queue first, which takes none.
@@ -12,6 +12,11 @@ pub const max_body = 65_536
 const reads_at_once = 4
 const changes_at_once = 2
 
+// In all its teams together, an account may run as much as one team may.
+const account_at_once = reads_at_once + changes_at_once
+
+const max_wait = 25s
+
 pub data ByTeam {}
 
 pub ByTeam is http.Order<Text> {
@@ -23,6 +28,7 @@ pub ByTeam is http.Order<Text> {
     // A slow sender doesn't get to hold a slot.
     arrived.require_caller()
     arrived.read_body(steps, max_body)
+    account = arrived.caller() else panic("a caller was required")
 
     // An outsider goes straight to the route's refusal, since a wait would show that the team is
     // busy.
@@ -34,9 +40,23 @@ pub ByTeam is http.Order<Text> {
       ("changes to {team}", changes_at_once)
     }
 
-    slots.run_when_free(queue, () => at_once, 25s, () => arrived.run(steps, route))
-      else fail error.with_retry_after(error.unavailable("the team is busy", code: "team_busy"), 5s)
+    // The team's queue comes first, so that waiting in it doesn't hold up the account's other
+    // teams.
+    deadline = Clock.monotonic() + max_wait
+    in_turn(queue, at_once, deadline, () => {
+      in_turn("requests by {account}", account_at_once, deadline, () => arrived.run(steps, route))
+    })
   }
+}
+
+fn in_turn(
+  queue: Str,
+  at_once: Int,
+  deadline: MonotonicTime,
+  run: fn() -> http.Response fails error.Error,
+) -> http.Response {
+  slots.run_when_free(queue, () => at_once, deadline - Clock.monotonic(), run)
+    else fail error.with_retry_after(error.unavailable("the team is busy", code: "team_busy"), 5s)
 }
 
 fn team_in_path(arrived: http.Arrived<Text>, route: http.Match) -> Int? {
