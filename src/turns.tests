@@ -194,3 +194,22 @@ test "however an account spreads slow requests over teams, they all finish and o
     })
   })
 }
+
+// Runs `meanwhile` when a copy has the team's turn, and nothing else is waiting for it.
+fn while_copying(team: Team, time: Duration, meanwhile: concurrent fn()) {
+  original = team.folder(team.root, "original")
+  _ = tasks.map_index(3, i => {
+    _ = tasks.sleep(100ms * i)
+    match i {
+      0 => execute_and_linger("update team set name = name where root_id = {team.root}", time)
+      1 => expect team.copy_to(original, team.root).status() == 201
+      else => meanwhile()
+    }
+  })
+}
+
+test "the first change behind a long copy gets team_busy too" {
+  with_team(team => {
+    while_copying(team, 40s, () => expect team.add_file(team.root, "a", 1).contains("team_busy"))
+  })
+}
