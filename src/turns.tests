@@ -213,3 +213,30 @@ test "the first change behind a long copy gets team_busy too" {
     while_copying(team, 40s, () => expect team.add_file(team.root, "a", 1).contains("team_busy"))
   })
 }
+
+test "any change that never gets its turn gets team_busy, whatever its role, key or place in line" {
+  (first, has_key) = (each(0..3), each(false, true))
+  with_team(team => {
+    file = team.file(team.root, "file", 1)
+    while_copying(team, 60s, () => {
+      _ = tasks.map_index(3, place => {
+        _ = tasks.sleep(7s * place)
+        keyed = Team { ..team, client: team.client.with_header("idempotency-key", "k{place}") }
+        sender = if has_key { keyed } else { team }
+        start = Clock.now()
+        reply = match (first + place) % 3 {
+          0 => sender.resize(file, 2)
+          1 => sender.set_quota(team.root, 2)
+          else => sender.set_role("ann", "owner")
+        }
+
+        expect 25s <= Clock.now() - start < 31s
+        expect reply.status() == 503 and reply.text_at("code") == "team_busy"
+        expect reply.header("retry-after") == "5"
+      })
+    })
+
+    expect team.usages([team.root]) == [1]
+      and not team.get("/entries/{team.root}").contains("quota")
+  })
+}
