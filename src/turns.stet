@@ -3,6 +3,7 @@
 // A change that's waiting for its team's lock holds a connection, so a few of them behind one long
 // copy would shut out every other team. Here they queue first, which takes none.
 import error
+import tasks
 import server/http
 import server/slots
 import ./access
@@ -44,7 +45,13 @@ pub ByTeam is http.Order<Text> {
     // teams.
     deadline = Clock.monotonic() + max_wait
     in_turn(queue, at_once, deadline, () => {
-      in_turn("requests by {account}", account_at_once, deadline, () => arrived.run(steps, route))
+      in_turn("requests by {account}", account_at_once, deadline, () => {
+        // A change that has a slot can still run out of time, waiting for the team's lock.
+        arrived.run(steps, route) catch e {
+          is_late = e.status == 503 and tasks.cancel_reason() is some(:timed_out)
+          fail if is_late and e.had_no_effect() { team_busy() } else { e }
+        }
+      })
     })
   }
 }
@@ -55,8 +62,11 @@ fn in_turn(
   deadline: MonotonicTime,
   run: fn() -> http.Response fails error.Error,
 ) -> http.Response {
-  slots.run_when_free(queue, () => at_once, deadline - Clock.monotonic(), run)
-    else fail error.with_retry_after(error.unavailable("the team is busy", code: "team_busy"), 5s)
+  slots.run_when_free(queue, () => at_once, deadline - Clock.monotonic(), run) else fail team_busy()
+}
+
+fn team_busy() -> error.Error {
+  error.with_retry_after(error.unavailable("the team is busy", code: "team_busy"), 5s)
 }
 
 fn team_in_path(arrived: http.Arrived<Text>, route: http.Match) -> Int? {
