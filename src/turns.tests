@@ -240,3 +240,23 @@ test "any change that never gets its turn gets team_busy, whatever its role, key
       and not team.get("/entries/{team.root}").contains("quota")
   })
 }
+
+// Sends a request that has to wait for its turn, and replaces an account's token meanwhile.
+fn while_revoking(team: Team, account: Str, request: concurrent fn()) {
+  while_copying(team, 10s, () => {
+    _ = tasks.map_index(2, i => if i == 0 {
+      request()
+    } else {
+      _ = tasks.sleep(1s)
+      expect without_waiting(() => operator().post("/accounts/{account}/token", "")).status() == 201
+    })
+  })
+}
+
+test "a token that's replaced while its change waits can't make someone an owner" {
+  with_team(team => {
+    (stolen, thief) = (team.joined_by("bo", "owner"), Team { ..team, client: sign_up("thief") })
+    while_revoking(team, "bo", () => expect stolen.set_role("thief", "owner").status() == 401)
+    expect thief.get("/members").status() == 404
+  })
+}
