@@ -3,7 +3,7 @@ import sql
 import tasks
 import server/scenarios { Reply, anonymous }
 import ./helpers {
-  Team, execute_and_linger, new_team, operator, sign_up, test_keys, with_server, with_team,
+  Team, execute_and_linger, named, new_team, operator, sign_up, test_keys, with_server, with_team,
 }
 
 with scenarios
@@ -258,5 +258,23 @@ test "a token that's replaced while its change waits can't make someone an owner
     (stolen, thief) = (team.joined_by("bo", "owner"), Team { ..team, client: sign_up("thief") })
     while_revoking(team, "bo", () => expect stolen.set_role("thief", "owner").status() == 401)
     expect thief.get("/members").status() == 404
+  })
+}
+
+test "no kind of caller can begin a change with a replaced token, however the request was held up" {
+  (kind, has_slow_body) = (each(0..4), each(false, true))
+  with_team(team => {
+    bo = team.joined_by("bo", "owner")
+    stolen = Team { ..bo, client: bo.client.with_slow_body(if has_slow_body { 2s } else { 0s }) }
+    while_revoking(team, "bo", () => {
+      reply = match kind {
+        0 => stolen.add_file(team.root, "a", 1)
+        1 => stolen.set_quota(team.root, 0)
+        2 => stolen.set_role("ann", "member")
+        else => bo.client.with_slow_body(2s).post("/teams", named("new"))  // It needs no turn.
+      }
+
+      expect reply.status() == 401
+    })
   })
 }
