@@ -19,22 +19,35 @@ import server/verbs
 const operator_id: Str = "@operator"
 pub const operator_rank = 1
 
+// An account, and the token that it signed in with. The operator's isn't stored, so has no hash.
+pub type Login { pub readonly account: Text, token_hash: List<u8> }
+
 data TokenOwner is Row { name: Text }
 
 // The operator's token is a setting. Every other is stored, as its hash.
-pub fn sign_in(request: http.SignInRequest, operator_token: keys.Key) -> auth.SignIn<Text> {
+pub fn sign_in(request: http.SignInRequest, operator_token: keys.Key) -> auth.SignIn<Login> {
   proof = auth.verify_key("OPERATOR_TOKEN", request.bearer(), operator_token) catch e {
     return auth.key_unavailable(e)
   }
 
   if proof is not none {
-    return auth.by_proof_lookup(proof, _ => :found(copy operator_id, operator_rank))
+    return auth.by_proof_lookup_with_id(proof, _ => :found(Login { account: operator_id, token_hash: [] }, operator_rank), account_of)
   }
 
-  auth.by_hash(request.bearer(), hash => {
-    owner = Accounts.whole().find_by_token<TokenOwner>("token_hash", hash) else return :unknown
-    :found(owner.name, 0)
-  })
+  auth.by_hash_with_id(request.bearer(), hash => find_login(hash), account_of)
+}
+
+fn find_login(hash: [u8; 32]) -> auth.LookupResult<Login> {
+  owner = Accounts.whole().find_by_token<TokenOwner>("token_hash", hash) else return :unknown
+  :found(Login { account: owner.name, token_hash: copy hash[..] }, 0)
+}
+
+fn account_of(login: Login) -> Text { login.account }
+
+// A request can wait long after it has signed in, and its token can be replaced meanwhile.
+fn check_token_is_current(user: SignedIn<Login>, edit tx: Tx) {
+  current = tx.one<Text>("select name from {own_account(user)} where token_hash = {user.id.token_hash}")
+  if current is none { fail error.new(401, "that token has been replaced") }
 }
 
 // ## Callers
@@ -53,7 +66,7 @@ pub check Owner { pub member: Member }
 
 data InTeam { team: Int }
 
-fn admit_at_least(least: Role, by: SignedIn<Text>, given: InTeam, edit tx: Tx) -> Member {
+fn admit_at_least(least: Role, by: SignedIn<Login>, given: InTeam, edit tx: Tx) -> Member {
   claim if succeeds {
     match least {
       :member => true
@@ -63,30 +76,31 @@ fn admit_at_least(least: Role, by: SignedIn<Text>, given: InTeam, edit tx: Tx) -
   }
 
   (team, membership) = Memberships.admit_in(edit tx, by.owner(), "{given.team}")
+  check_token_is_current(by, edit tx)
   if Int(membership.role) < Int(least) { fail error.forbidden("this takes the role {least}") }
-  Member { team, role: membership.role, account: by.id }
+  Member { team, role: membership.role, account: by.id.account }
 }
 
-pub Member is verbs.Caller<Text> {
+pub Member is verbs.Caller<Login> {
   checks = ["member"]
 
-  fn admit(take by: SignedIn<Text>, given: InTeam, edit tx: Tx) -> Member {
+  fn admit(take by: SignedIn<Login>, given: InTeam, edit tx: Tx) -> Member {
     admit_at_least(:member, by, given, edit tx)
   }
 }
 
-pub Admin is verbs.Caller<Text> {
+pub Admin is verbs.Caller<Login> {
   checks = ["member", "admin"]
 
-  fn admit(take by: SignedIn<Text>, given: InTeam, edit tx: Tx) -> Admin {
+  fn admit(take by: SignedIn<Login>, given: InTeam, edit tx: Tx) -> Admin {
     Admin { member: admit_at_least(:admin, by, given, edit tx) }
   }
 }
 
-pub Owner is verbs.Caller<Text> {
+pub Owner is verbs.Caller<Login> {
   checks = ["member", "admin", "owner"]
 
-  fn admit(take by: SignedIn<Text>, given: InTeam, edit tx: Tx) -> Owner {
+  fn admit(take by: SignedIn<Login>, given: InTeam, edit tx: Tx) -> Owner {
     Owner { member: admit_at_least(:owner, by, given, edit tx) }
   }
 }
@@ -96,10 +110,10 @@ pub Owner is verbs.Caller<Text> {
 pub type Accounts {}
 Accounts is tables.Shared { name = "account" }
 
-pub fn all_accounts(_: Staff<Text>) -> sql.Writable<Accounts, sql.Everyone> { Accounts.rows() }
+pub fn all_accounts(_: Staff<Login>) -> sql.Writable<Accounts, sql.Everyone> { Accounts.rows() }
 
-pub fn own_account(user: SignedIn<Text>) -> sql.Writable<Accounts, sql.Everyone> {
-  Accounts.rows().where("name = {user.id}")
+pub fn own_account(user: SignedIn<Login>) -> sql.Writable<Accounts, sql.Everyone> {
+  Accounts.rows().where("name = {user.id.account}")
 }
 
 // Only an owner, who needs it to add a member, can learn that a name is in use.
@@ -139,22 +153,23 @@ Memberships is tables.Admits {
 
 // Only for choosing who queues (turns.stet), which comes before any caller is admitted. It gives
 // access to nothing.
-pub fn is_caller_in(edit arrived: http.Arrived<Text>, team: Int) -> Bool {
-  account = arrived.caller() else return false
+pub fn is_caller_in(edit arrived: http.Arrived<Login>, team: Int) -> Bool {
+  account = arrived.caller()?.account else return false
   own = Memberships.whole().any_owner_read<Membership>("team_id = {team} and account = {account}")
   db.one<Membership>("select * from {own} own") is not none
 }
 
 // Adds a team, and returns the user as its only member.
-pub fn add_team(user: SignedIn<Text>, edit tx: Tx, name: Str) -> Member {
+pub fn add_team(user: SignedIn<Login>, edit tx: Tx, name: Str) -> Member {
+  check_token_is_current(user, edit tx)
   team = Teams.add_tenant(edit tx, "name = {name}")
   tx.execute(
-    "insert into {Memberships.writable(team)} (account, role) values ({user.id}, {Role.owner})"
+    "insert into {Memberships.writable(team)} (account, role) values ({user.id.account}, {Role.owner})"
   )
-  Member { team, role: :owner, account: user.id }
+  Member { team, role: :owner, account: user.id.account }
 }
 
-pub fn teams_of(user: SignedIn<Text>) -> sql.Rows<Teams> {
+pub fn teams_of(user: SignedIn<Login>) -> sql.Rows<Teams> {
   Teams.readable_in(Memberships.tenants_of(user.owner()))
 }
 

@@ -5,10 +5,10 @@ import server/auth
 import server/db { Tx }
 import server/http { Staff }
 import server/verbs { Verbs }
-import ./access
+import ./access { Login }
 
 // A token is never stored, so a retry can't be sent the same one.
-pub fn add_routes(edit router: http.Router<Text>) {
+pub fn add_routes(edit router: http.Router<Login>) {
   router.change("POST /accounts", add_account, key: :ignored)
   router.change("POST /accounts/:account/token", replace_token, key: :ignored)
 }
@@ -22,7 +22,7 @@ fn is_account_name(name: Str) -> Bool {
 
 data NewAccount is Json { name: AccountName }
 
-fn add_account(operator: Staff<Text>, edit tx: Tx, new: NewAccount) -> http.Response {
+fn add_account(operator: Staff<Login>, edit tx: Tx, new: NewAccount) -> http.Response {
   token = auth.new_token()
   added = tx.execute_and_count("""
     insert into {access.all_accounts(operator)} (name, token_hash) values ({new.name}, {token.hash})
@@ -36,7 +36,7 @@ fn add_account(operator: Staff<Text>, edit tx: Tx, new: NewAccount) -> http.Resp
 }
 
 // The account's last token stops working.
-fn replace_token(operator: Staff<Text>, edit tx: Tx, account: AccountName) -> http.Response {
+fn replace_token(operator: Staff<Login>, edit tx: Tx, account: AccountName) -> http.Response {
   token = auth.new_token()
   tx.must_change(
     "update {access.all_accounts(operator)} set token_hash = {token.hash} where name = {account}"

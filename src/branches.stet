@@ -4,7 +4,7 @@ import json { Json }
 import server/db { Tx }
 import server/http { Created }
 import server/verbs { Verbs }
-import ./access { Member }
+import ./access { Login, Member }
 import ./entries { View }
 import ./names { Name }
 import ./store
@@ -12,7 +12,7 @@ import ./store
 // Copying or purging the largest branch takes some ten seconds on a quiet machine.
 pub const rewrites_a_branch = http.Options { time_limit: 3m, cpu: 1s }
 
-pub fn add_routes(edit router: http.Router<Text>) {
+pub fn add_routes(edit router: http.Router<Login>) {
   router.change("POST /teams/:team/entries/:id/move", move)
   router.with(rewrites_a_branch, group => {
     group.change("POST /teams/:team/entries/:id/copy", copy_branch)

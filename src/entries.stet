@@ -5,13 +5,13 @@ import server/db { Page, Tx }
 import server/http { Created }
 import server/row_ids { Id }
 import server/verbs { Verbs }
-import ./access { Admin, Entries, Member }
+import ./access { Admin, Entries, Login, Member }
 import ./names { Name }
 import ./store { NewEntry }
 import ./teams { Paging }
 import ./tree { ByteCount, Entry, Kind, Place }
 
-pub fn add_routes(edit router: http.Router<Text>) {
+pub fn add_routes(edit router: http.Router<Login>) {
   router.change("POST /teams/:team/folders", add_folder)
   router.change("POST /teams/:team/files", add_file)
   router.query("GET /teams/:team/entries/:id", show)

@@ -8,7 +8,7 @@ import system
 import server/config
 import server/db { Db }
 import server/http
-import ./access
+import ./access { Login }
 import ./accounts
 import ./branches
 import ./database
@@ -19,7 +19,7 @@ import ./teams
 import ./trash
 import ./turns
 
-fn add_routes(edit router: http.Router<Text>) {
+fn add_routes(edit router: http.Router<Login>) {
   accounts.add_routes(edit router)
   teams.add_routes(edit router)
   entries.add_routes(edit router)

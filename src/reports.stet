@@ -4,14 +4,14 @@ import sql { Row }
 import server/db { Page, Tx }
 import server/http
 import server/verbs { Verbs }
-import ./access { Member, Owner }
+import ./access { Login, Member, Owner }
 import ./entries { View }
 import ./quotas
 import ./store
 import ./teams { Paging }
 import ./tree { Entry, Excerpt, Place }
 
-pub fn add_routes(edit router: http.Router<Text>) {
+pub fn add_routes(edit router: http.Router<Login>) {
   router.query("GET /teams/:team/entries/:id/usage", explain_usage)
 
   // The chains of one page's shortcuts may pass through all of a team's entries.

@@ -4,13 +4,13 @@ import json { Json }
 import server/db { Tx }
 import server/http { Created }
 import server/verbs { Verbs }
-import ./access { Member }
+import ./access { Login, Member }
 import ./entries { View }
 import ./names { Name }
 import ./store { NewEntry }
 import ./tree { max_depth, max_hops }
 
-pub fn add_routes(edit router: http.Router<Text>) {
+pub fn add_routes(edit router: http.Router<Login>) {
   router.change("POST /teams/:team/shortcuts", add_shortcut)
   router.query("GET /teams/:team/resolve", resolve)
 }

@@ -8,11 +8,11 @@ import server/owned
 import server/row
 import server/row_ids { Id }
 import server/verbs { Verbs }
-import ./access { Member, Owner, Role, Teams }
+import ./access { Login, Member, Owner, Role, Teams }
 import ./accounts { AccountName }
 import ./store
 
-pub fn add_routes(edit router: http.Router<Text>) {
+pub fn add_routes(edit router: http.Router<Login>) {
   router.change("POST /teams", add_team)
   router.read("GET /teams", list_teams)
   router.query("GET /teams/:team/members", list_members)
@@ -29,7 +29,7 @@ type TeamName = Text where 1 <= it.char_count() <= 100
 data NewTeam is Json { name: TeamName }
 data Team is Json, Row { id: Id<Teams>, name: Text, root_id: Int }
 
-fn add_team(user: SignedIn<Text>, edit tx: Tx, new: NewTeam) -> Created<Team> {
+fn add_team(user: SignedIn<Login>, edit tx: Tx, new: NewTeam) -> Created<Team> {
   created = tx.execute_one<Int>("""
     update {access.own_account(user)} set teams_created = teams_created + 1 returning teams_created
     """)
@@ -44,7 +44,7 @@ fn add_team(user: SignedIn<Text>, edit tx: Tx, new: NewTeam) -> Created<Team> {
   Created(team)
 }
 
-fn list_teams(user: SignedIn<Text>, paging: Paging) -> Page<Team> {
+fn list_teams(user: SignedIn<Login>, paging: Paging) -> Page<Team> {
   db.page<Team>(access.teams_of(user), "id", paging.page())
 }
 

@@ -9,14 +9,14 @@ import server/db { Page, Tx }
 import server/http
 import server/row_ids { Id }
 import server/verbs { Verbs }
-import ./access { Admin, Entries, Member }
+import ./access { Admin, Entries, Login, Member }
 import ./branches { Destination }
 import ./entries { View }
 import ./store
 import ./teams { Paging }
 import ./tree { Kind }
 
-pub fn add_routes(edit router: http.Router<Text>) {
+pub fn add_routes(edit router: http.Router<Login>) {
   router.change("POST /teams/:team/entries/:id/trash", trash)
   router.query("GET /teams/:team/trash", list_trash)
   router.change("POST /teams/:team/trash/:id/restore", restore)

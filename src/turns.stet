@@ -6,7 +6,7 @@ import error
 import tasks
 import server/http
 import server/slots
-import ./access
+import ./access { Login }
 
 pub const max_body = 65_536
 
@@ -20,8 +20,12 @@ const max_wait = 25s
 
 pub data ByTeam {}
 
-pub ByTeam is http.Order<Text> {
-  fn answer(self, edit arrived: http.Arrived<Text>, steps: http.OrderSteps<Text>) -> http.Response {
+pub ByTeam is http.Order<Login> {
+  fn answer(
+    self,
+    edit arrived: http.Arrived<Login>,
+    steps: http.OrderSteps<Login>,
+  ) -> http.Response {
     arrived.require_path()
     route = arrived.require_route()
     team = team_in_path(arrived, route) else return arrived.run(steps, route)
@@ -29,7 +33,7 @@ pub ByTeam is http.Order<Text> {
     // A slow sender doesn't get to hold a slot.
     arrived.require_caller()
     arrived.read_body(steps, max_body)
-    account = arrived.caller() else panic("a caller was required")
+    account = arrived.caller()?.account else panic("a caller was required")
 
     // An outsider goes straight to the route's refusal, since a wait would show that the team is
     // busy.
@@ -69,7 +73,7 @@ fn team_busy() -> error.Error {
   error.with_retry_after(error.unavailable("the team is busy", code: "team_busy"), 5s)
 }
 
-fn team_in_path(arrived: http.Arrived<Text>, route: http.Match) -> Int? {
+fn team_in_path(arrived: http.Arrived<Login>, route: http.Match) -> Int? {
   (_, value) = try arrived.values(route).first_where(((name, _)) => name == "team")
   value.to_int()
 }
