@@ -373,3 +373,16 @@ test "the database deletes only whole branches that are in the trash" {
     execute_plainly("delete from entry where id in ({trashed}, {inner})")
   })
 }
+
+// The server tests each rule itself, so only a bug can get as far as the database's refusal.
+test "a change that one of the database's checks refuses gets 500, and isn't blamed on the caller" {
+  with_team(team => {
+    planted: List<sql.Statement> = [
+      "alter table entry add constraint planted check (kind <> 'file') not valid",
+      "alter table entry add constraint planted check (refuse('planted') is null) not valid",
+    ]
+    execute_plainly(planted[each(0..planted.size)])
+    expect team.add_file(team.root, "a", 1).status() == 500
+    expect team.usages([team.root]) == [0]
+  })
+}
