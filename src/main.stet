@@ -2,6 +2,7 @@
 // NOTES.md lists the rules that must always hold, and README.md says what checks each.
 
 import cores
+import error
 import keys
 import settings
 import system
@@ -28,6 +29,16 @@ fn add_routes(edit router: http.Router<Login>) {
   trash.add_routes(edit router)
   reports.add_routes(edit router)
   router.health("/healthz", () => true)
+}
+
+// The library gives 400 when a row fails one of the database's checks. Here the server has already
+// tested the same rule, so that's a bug, and not the caller's mistake.
+fn render_error(request: http.Request, e: error.Error) -> http.Response {
+  if e.status == 400 and e.cause is :constraint(_) {
+    return http.json_errors(request, error.new(500, "a change failed one of the database's checks"))
+  }
+
+  http.json_errors(request, e)
 }
 
 // HOSTS lists the names that the server answers to, and DATABASE_URL names the database.
@@ -63,7 +74,7 @@ pub fn main() {
         port,
         http_config,
         request => access.sign_in(request, operator_token),
-        http.json_errors,
+        render_error,
         add_routes,
         order: turns.ByTeam {},
       )
