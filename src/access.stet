@@ -66,6 +66,10 @@ pub check Owner { pub member: Member }
 
 data InTeam { team: Int }
 
+fn find_membership(by: SignedIn<Login>, given: InTeam, edit tx: Tx) -> (owned.TenantOf<TeamKind>, Membership) {
+  Memberships.admit_in(edit tx, by.owner(), "{given.team}")
+}
+
 fn admit_at_least(least: Role, by: SignedIn<Login>, given: InTeam, edit tx: Tx) -> Member {
   claim if succeeds {
     match least {
@@ -75,7 +79,12 @@ fn admit_at_least(least: Role, by: SignedIn<Login>, given: InTeam, edit tx: Tx) 
     }
   }
 
-  (team, membership) = Memberships.admit_in(edit tx, by.owner(), "{given.team}")
+  // The harm: the caller is given a role that their membership doesn't have.
+  claim if succeeds {
+    any find_membership(_, _, _) returned found { found.1.role == result.role }
+  }
+
+  (team, membership) = find_membership(by, given, edit tx)
   check_token_is_current(by, edit tx)
   if Int(membership.role) < Int(least) { fail error.forbidden("this takes the role {least}") }
   Member { team, role: membership.role, account: by.id.account }
