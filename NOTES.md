@@ -9,6 +9,13 @@
 - **Where does a branch go when its old parent is gone?** Here, into the nearest live folder of
   those that enclosed it when it was trashed. Missing folders aren't made again.
 - **Does a copy keep the original's quotas?** Here it doesn't, since only administrators give them.
+- **May a member move or trash a folder that has a quota?** Here they may. So they can copy it, trash
+  it and give the copy its name, and only the quotas above it still apply. Only the root's can't be
+  got around. The alternative is to require an administrator for any branch that has a quota.
+- **How much may one account store?** Here only the limits below apply. They allow 20 million entries,
+  or 7 GB and more, which under 2,000 copies can make. A reply under an `Idempotency-Key` is kept for
+  a day and can take 27 KB, and nothing limits how many there are. The alternatives are a rate limit
+  and fewer teams for each account, which would refuse some honest callers too.
 
 ## Rules that must always hold
 1. A folder's usage is exactly the bytes of the live files beneath it. Shortcuts add nothing.
@@ -46,6 +53,10 @@
 - Limits: 100 names in a path, 40 shortcuts in a chain, 200,000 entries in a team (with its trash),
   2^53 - 1 bytes in a team, and 100 teams created by one account. An entry's id is never used again,
   and a team that has used 999,999,999 gets `too_many_entries`.
-- A team's changes take turns. A request that has queued for 25 seconds, as it might behind a very
-  large copy or purge, gets 503 `team_busy` and can be sent again. Only the team's members queue,
+- A team's changes take turns, and an account runs at most six requests at once over all its teams.
+  A request that has queued for 25 seconds, as it might behind a very large copy or purge, gets 503
+  `team_busy` and can be sent again. The change that's next in line gets that when its own time runs
+  out, which is after 30 seconds, or 3 minutes for a copy or a purge. Only the team's members queue,
   so nobody else gets that, or waits for their 404.
+- A replaced token stops working even for requests that are waiting. One that has begun finishes.
+- `/healthz` says that the server is up, and doesn't ask the database.
