@@ -31,7 +31,11 @@ pub fn sign_in(request: http.SignInRequest, operator_token: keys.Key) -> auth.Si
   }
 
   if proof is not none {
-    return auth.by_proof_lookup_with_id(proof, _ => :found(Login { account: operator_id, token_hash: [] }, operator_rank), account_of)
+    return auth.by_proof_lookup_with_id(
+      proof,
+      _ => :found(Login { account: operator_id, token_hash: [] }, operator_rank),
+      account_of,
+    )
   }
 
   auth.by_hash_with_id(request.bearer(), hash => find_login(hash), account_of)
@@ -46,7 +50,8 @@ fn account_of(login: Login) -> Text { login.account }
 
 // A request can wait long after it has signed in, and its token can be replaced meanwhile.
 fn check_token_is_current(user: SignedIn<Login>, edit tx: Tx) {
-  current = tx.one<Text>("select name from {own_account(user)} where token_hash = {user.id.token_hash}")
+  current =
+    tx.one<Text>("select name from {own_account(user)} where token_hash = {user.id.token_hash}")
   if current is none { fail error.new(401, "that token has been replaced") }
 }
 
@@ -66,7 +71,11 @@ pub check Owner { pub member: Member }
 
 data InTeam { team: Int }
 
-fn find_membership(by: SignedIn<Login>, given: InTeam, edit tx: Tx) -> (owned.TenantOf<TeamKind>, Membership) {
+fn find_membership(
+  by: SignedIn<Login>,
+  given: InTeam,
+  edit tx: Tx,
+) -> (owned.TenantOf<TeamKind>, Membership) {
   Memberships.admit_in(edit tx, by.owner(), "{given.team}")
 }
 

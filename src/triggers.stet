@@ -198,9 +198,9 @@ pub const loops = db.step(
     """,
 )
 
-// Each folder's usage is the sum of its children's. A change takes several statements, so each notes
-// the folders that it touched, and they're added up at the commit. That needs no lock, since two
-// changes that each keep a sum right also do together.
+// Each folder's usage is the sum of its children's. A change takes several statements, so each
+// notes the folders that it touched, and they're added up at the commit. That needs no lock, since
+// two changes that each keep a sum right also do together.
 pub const usage = db.step(
   "check_usage",
   """
