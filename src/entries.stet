@@ -70,12 +70,18 @@ pub fn show(member: Member, edit tx: Tx, id: Int) -> View {
 
 data Child is Row { entry: Entry, name_key: Text }
 
+// The folder may be live or in the trash.
+pub fn children(edit tx: Tx, member: Member, folder_id: Int, paging: Paging) -> Page<Entry> {
+  rows = member.entries().where("parent_id = {folder_id}")
+  page = tx.page<Child>(rows, "name_key", paging.page())
+  Page { items: page.items.map(child => child.entry), next: page.next }
+}
+
 fn list_children(member: Member, edit tx: Tx, id: Int, paging: Paging) -> Page<View> {
   folder = store.find_folder(edit tx, member, id)
-  rows = member.entries().where("parent_id = {folder.id()}")
-  page = tx.page<Child>(rows, "name_key", paging.page())
+  page = children(edit tx, member, folder.id(), paging)
   Page {
-    items: page.items.map(child => View.at(child.entry, folder.path_of_child(child.entry.name))),
+    items: page.items.map(child => View.at(child, folder.path_of_child(child.name))),
     next: page.next,
   }
 }

@@ -56,7 +56,9 @@ fn set_up_team(name: Str) -> Customer {
   _ = (owner.get("/entries/{folder}/children"), owner.get("/entries/{folder}/usage"))
   for n in 0..4 {
     doomed = owner.folder(owner.root, "{name} doomed {n}")
+    _ = owner.file(doomed, "{name} part {n}", 1)
     _ = (owner.shortcut(owner.root, "{name} link {n}", doomed), owner.trash(doomed))
+    if n == 3 { _ = owner.get("/trash/{doomed}/children") }
     if n == 0 { _ = owner.restore(doomed) }
     if n == 1 { _ = owner.delete("/trash/{doomed}") }
   }

@@ -5,6 +5,14 @@
 pub type Shape = folder | file(Int) | shortcut(Int)
 pub type State = live | trashed_with(Int) | purged
 
+pub fn Shape.kind(self) -> Str {
+  match self {
+    :folder => "folder"
+    :file(_) => "file"
+    :shortcut(_) => "shortcut"
+  }
+}
+
 pub data Node {
   parent: Int,
   name: Text,
@@ -51,10 +59,27 @@ pub data Model { nodes: List<Node> = [Node { parent: 0, name: "", shape: :folder
 
 pub fn Model.all(self) -> List<Int> { List.filled_by(@nodes.size, n => n) }
 pub fn Model.is_live(self, n: Int) -> Bool { @nodes[n].state is :live }
-pub fn Model.is_in_trash(self, n: Int) -> Bool { @nodes[n].state == :trashed_with(n) }
+pub fn Model.is_item(self, n: Int) -> Bool { @nodes[n].state == :trashed_with(n) }
+
+// The item that a node is, or is a part of.
+pub fn Model.item_of(self, n: Int) -> Int? {
+  if @nodes[n].state is :trashed_with(item) { item } else { none }
+}
 
 pub fn Model.children(self, folder: Int) -> List<Int> {
   @all().filter(n => n != 0 and @is_live(n) and @nodes[n].parent == folder)
+}
+
+pub fn Model.trashed_children(self, folder: Int) -> List<Int> {
+  item = @item_of(folder) else fail refused(:not_found)
+  if @nodes[folder].shape is not :folder { fail refused(:not_a_folder) }
+  @all().filter(n => @item_of(n) == item and @nodes[n].parent == folder)
+}
+
+// An item or a part, and all that's beneath it. Of its item's nodes, they had it above them.
+fn Model.trashed_branch(self, top: Int) -> List<Int> {
+  item = @item_of(top) else fail refused(:not_found)
+  @all().filter(n => @item_of(n) == item and (n == top or @nodes[n].old_folders.has(top)))
 }
 
 pub fn Model.branch(self, top: Int) -> List<Int> {
@@ -81,8 +106,8 @@ fn Node.size(self) -> Int {
 
 pub fn Model.usage(self, top: Int) -> Int { @branch(top).sum(n => @nodes[n].size()) }
 
-pub fn Model.bytes_trashed_with(self, top: Int) -> Int {
-  @nodes.sum(node => if node.state == :trashed_with(top) { node.size() } else { 0 })
+pub fn Model.trashed_bytes(self, top: Int) -> Int {
+  @trashed_branch(top).sum(n => @nodes[n].size())
 }
 
 // The first node on a shortcut's way that isn't live.
@@ -198,12 +223,14 @@ pub fn Model.after(self, action: Action) -> Model {
     }
     :trash(node) => {
       @check_can_leave_its_place(node)
-      next.nodes[node].old_folders = @folders_above(node)
-      next.nodes[node].old_path = @path(node)
-      for n in @branch(node) { next.nodes[n].state = :trashed_with(node) }
+      for n in @branch(node) {
+        next.nodes[n].state = :trashed_with(node)
+        next.nodes[n].old_folders = @folders_above(n)
+        next.nodes[n].old_path = @path(n)
+      }
     }
     :restore(node, to) => {
-      if not @is_in_trash(node) { fail refused(:not_found) }
+      if not @is_item(node) { fail refused(:not_found) }
       home = @nodes[node].old_folders.first_where(n => @is_live(n)) else 0
       folder = @find_folder(to.parent else home)
       next.nodes[node].parent = folder
@@ -211,7 +238,7 @@ pub fn Model.after(self, action: Action) -> Model {
       next.empty_from_trash(node, :live)
     }
     :purge(node) => {
-      if not @is_in_trash(node) { fail refused(:not_found) }
+      if not @is_item(node) { fail refused(:not_found) }
       next.empty_from_trash(node, :purged)
     }
   }

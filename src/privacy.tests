@@ -28,6 +28,7 @@ test "no reply depends on another team's entries, not even a new entry's id" {
 // Adds each kind of entry, and leaves something in every list. Both teams use the same names.
 fn fill(team: Team) -> Reply {
   (folder, doomed) = (team.folder(team.root, "a"), team.folder(team.root, "b"))
-  _ = (team.file(folder, "a", 1), team.shortcut(folder, "b", doomed), team.trash(doomed))
+  _ = (team.file(folder, "a", 1), team.file(doomed, "a", 1))
+  _ = (team.shortcut(folder, "b", doomed), team.trash(doomed))
   team.set_quota(folder, 1)
 }

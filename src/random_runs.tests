@@ -24,7 +24,7 @@ const some_names: List<Text> = ["a", "A", "b", "c", "d.txt", "e"]
 fn random_action(edit rng: random.Rng, model: Model, first: Int) -> Action {
   node = pick(edit rng, model, first, n => model.is_live(n))
   folder = pick(edit rng, model, first, n => model.folder_at(n) is not none)
-  trashed = pick(edit rng, model, first, n => model.is_in_trash(n))
+  trashed = pick(edit rng, model, first, n => model.is_item(n))
   link =
     pick(edit rng, model, first, n => model.is_live(n) and model.nodes[n].shape is :shortcut(_))
   name = some_names[rng.below(some_names.size)]
@@ -93,11 +93,7 @@ fn shown(model: Model, ids: Map<Int, Int>, n: Int) -> Shown {
   node = model.nodes[n]
   Shown {
     id: ids[n],
-    kind: match node.shape {
-      :folder => "folder"
-      :file(_) => "file"
-      :shortcut(_) => "shortcut"
-    },
+    kind: node.shape.kind(),
     name: node.name,
     path: model.path(n),
     parent_id: if n == 0 { none } else { ids[node.parent] },
@@ -144,18 +140,30 @@ fn expect_same_tree(team: Team, model: Model, edit ids: Map<Int, Int>, first: In
     == [[some("{kept}"), some("{kept}")]]
 }
 
-data InTrash is Json { id: Int, name: Text, bytes: Int, old_path: Text }
+data InTrash is Json { id: Int, item_id: Int, kind: Text, name: Text, bytes: Int, old_path: Text }
+
+fn in_trash(model: Model, ids: Map<Int, Int>, n: Int) -> InTrash {
+  InTrash {
+    id: ids[n],
+    item_id: ids[model.item_of(n) else panic("it's in the trash")],
+    kind: model.nodes[n].shape.kind(),
+    name: model.nodes[n].name,
+    bytes: model.trashed_bytes(n),
+    old_path: model.nodes[n].old_path,
+  }
+}
 
 fn expect_same_trash(team: Team, model: Model, ids: Map<Int, Int>) {
-  expected = model.all().filter(n => model.is_in_trash(n)).map(n => InTrash {
-    id: ids[n],
-    name: model.nodes[n].name,
-    bytes: model.bytes_trashed_with(n),
-    old_path: model.nodes[n].old_path,
-  })
-
+  expected = model.all().filter(n => model.is_item(n)).map(n => in_trash(model, ids, n))
   expect items<InTrash>(team.get("/trash")).sorted_by(item => item.id)
     == expected.sorted_by(item => item.id)
+}
+
+fn expect_same_trashed_children(team: Team, model: Model, ids: Map<Int, Int>, folder: Int) {
+  reply = team.get("/trash/{ids[folder]}/children")
+  children = model.trashed_children(folder) catch refused { return expect_refused(reply, refused) }
+  expect items<InTrash>(reply)
+    == children.sorted_by(n => model.nodes[n].name.lower_ascii()).map(n => in_trash(model, ids, n))
 }
 
 data Broken is Json { shortcut: Shown, dead_end_id: Int, reason: Text }
@@ -264,6 +272,8 @@ fn Run.step(edit self, action: Action) -> List<Reason> {
   }
 
   expect_same_trash(@team, @model, @ids)
+  trashed = pick(edit @rng, @model, @first, n => @model.item_of(n) is not none)
+  expect_same_trashed_children(@team, @model, @ids, trashed)
   expect_same_broken_shortcuts(@team, @model, @ids)
   expect_same_resolution(@team, @model, @ids, random_path(edit @rng, @model))
   folder = pick(edit @rng, @model, @first, n => @model.folder_at(n) is not none)

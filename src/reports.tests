@@ -1,13 +1,9 @@
 import keys
-import server/scenarios { Reply }
-import ./helpers { test_keys, with_team }
+import server/scenarios
+import ./helpers { test_keys, texts, with_team }
 
 with scenarios
 with Keys, keys.KeyChecks = test_keys()
-
-fn texts(reply: Reply, list: Str, field: Str) -> List<Text> {
-  List.filled_by(reply.int_at("{list}.size"), i => reply.text_at("{list}.{i}.{field}"))
-}
 
 test "the usage report names the largest live things, and the quota that binds" {
   with_team(team => {

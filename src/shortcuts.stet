@@ -21,7 +21,7 @@ data NewShortcut is Json { parent_id: Int, name: Name, target_id: Int }
 // a chain of them never grows longer than it is here.
 fn add_shortcut(member: Member, edit tx: Tx, new: NewShortcut) -> Created<View> {
   target = store.follow(edit tx, member, new.target_id)
-  store.check_is_folder(target.place)
+  store.check_is_folder(target.place.entry())
   if target.hops >= max_hops {
     fail error.conflict("a chain may have at most {max_hops} shortcuts", code: "too_many_hops")
   }

@@ -8,7 +8,7 @@ import ./access { Admin, Member }
 import ./copies { Outline }
 import ./names { Name }
 import ./quotas
-import ./tree { Arrival, ByteCount, Entry, Excerpt, Kind, Place, max_depth }
+import ./tree { Arrival, ByteCount, Entry, Excerpt, Kind, Place, TrashPlace, max_depth }
 
 // ## Reading
 
@@ -24,6 +24,18 @@ pub fn around(edit tx: Tx, member: Member, ids: [Int]) -> Excerpt {
         lateral (
           select * from {member.entries()}
           where entry.id = any(array[found.parent_id, found.target_id]) offset 0) next)
+    select * from found
+    """))
+}
+
+// Like `around`, but leaves out what they lead to, since shortcuts in the trash aren't followed.
+pub fn enclosing(edit tx: Tx, member: Member, ids: [Int]) -> Excerpt {
+  Excerpt.of(tx.all<Entry>("""
+    with recursive found as (
+      select * from {member.entries()} where id = any({ids})
+      union
+      select next.* from found,
+        lateral (select * from {member.entries()} where entry.id = found.parent_id offset 0) next)
     select * from found
     """))
 }
@@ -54,8 +66,14 @@ pub fn follow(edit tx: Tx, member: Member, id: Int) -> Arrival {
 // Wherever a request names a folder, it may name a shortcut to it.
 pub fn find_folder(edit tx: Tx, member: Member, id: Int) -> Place {
   place = follow(edit tx, member, id).place
-  check_is_folder(place)
+  check_is_folder(place.entry())
   place
+}
+
+// Finds an item, or a part of one.
+pub fn find_in_trash(edit tx: Tx, member: Member, id: Int) -> TrashPlace {
+  enclosing(edit tx, member, [id]).locate_in_trash(id)
+    else fail error.not_found("there's no entry {id} in the trash")
 }
 
 // The top of a trashed branch, and the folders that enclosed it, innermost first.
@@ -119,9 +137,9 @@ fn count_levels(edit tx: Tx, member: Member, top_id: Int) -> Int {
 
 // ## Checks
 
-pub fn check_is_folder(place: Place) {
-  if place.entry().kind is not :folder {
-    fail error.conflict("entry {place.id()} isn't a folder", code: "not_a_folder")
+pub fn check_is_folder(entry: Entry) {
+  if entry.kind is not :folder {
+    fail error.conflict("entry {entry.id} isn't a folder", code: "not_a_folder")
   }
 }
 

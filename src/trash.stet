@@ -2,11 +2,12 @@
 //
 // Trashing a branch cuts its top off from its parent, and restoring it joins that one entry on
 // again. So whatever was trashed from inside it earlier is no longer part of it, and doesn't come
-// back.
+// back. Such a branch is an item, and each entry beneath its top is a part.
 import json { Json }
 import sql { Row }
 import server/db { Page, Tx }
 import server/http
+import server/row
 import server/row_ids { Id }
 import server/verbs { Verbs }
 import ./access { Admin, Entries, Login, Member }
@@ -14,11 +15,12 @@ import ./branches { Destination }
 import ./entries { View }
 import ./store
 import ./teams { Paging }
-import ./tree { Kind }
+import ./tree { Entry, Kind }
 
 pub fn add_routes(edit router: http.Router<Login>) {
   router.change("POST /teams/:team/entries/:id/trash", trash)
   router.query("GET /teams/:team/trash", list_trash)
+  router.query("GET /teams/:team/trash/:id/children", list_children)
   router.change("POST /teams/:team/trash/:id/restore", restore)
   router.with(
     branches.rewrites_a_branch,
@@ -26,9 +28,10 @@ pub fn add_routes(edit router: http.Router<Login>) {
   )
 }
 
-// `bytes` is what a restore would bring back.
-data Item is Json, Row {
+// An item or a part, as a client sees it. `bytes` is what a restore would bring back.
+data TrashView is Json, Row {
   id: Id<Entries>,
+  item_id: Int,
   kind: Kind,
   name: Text,
   bytes: Int,
@@ -37,10 +40,22 @@ data Item is Json, Row {
   trashed_by: Text,
 }
 
+// Shows an entry of this item.
+fn TrashView.of_entry(self, entry: Entry, path_in_item: Str) -> TrashView {
+  TrashView {
+    ..self,
+    id: Id<Entries>(entry.id),
+    kind: entry.kind,
+    name: entry.name,
+    bytes: entry.bytes,
+    old_path: @old_path + path_in_item,
+  }
+}
+
 // Only the top of a trashed branch has these columns.
-fn items(member: Member) -> sql.Rows<Item> {
+fn items(member: Member) -> sql.Rows<TrashView> {
   """
-    select * from {member.entries()}
+    select *, id as item_id from {member.entries()}
     where trashed_at is not null and trashed_by is not null and old_path is not null
     """
 }
@@ -51,8 +66,21 @@ fn trash(member: Member, edit tx: Tx, id: Int) {
   store.trash(edit tx, member, source)
 }
 
-fn list_trash(member: Member, edit tx: Tx, paging: Paging) -> Page<Item> {
-  tx.page<Item>(items(member), "trashed_at desc, id desc", paging.page())
+fn list_trash(member: Member, edit tx: Tx, paging: Paging) -> Page<TrashView> {
+  tx.page<TrashView>(items(member), "trashed_at desc, id desc", paging.page())
+}
+
+fn list_children(member: Member, edit tx: Tx, id: Int, paging: Paging) -> Page<TrashView> {
+  folder = store.find_in_trash(edit tx, member, id)
+  store.check_is_folder(folder.entry())
+  item = row.required(
+    tx.one<TrashView>("select * from {items(member)} item where id = {folder.item_id()}")
+  )
+  (page, path) = (entries.children(edit tx, member, id, paging), folder.path_in_item())
+  Page {
+    items: page.items.map(child => item.of_entry(child, "{path}/{child.name}")),
+    next: page.next,
+  }
 }
 
 // If its home has no room, the branch stays in the trash. It's never put somewhere else unasked.

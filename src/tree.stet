@@ -46,7 +46,21 @@ pub fn Place.path_of_child(self, name: Str) -> Text {
   if @depth() == 0 { "/{name}" } else { "{@path()}/{name}" }
 }
 
-// Some of a team's entries, by id, with everything that encloses them or that they lead to.
+// Where an entry is in the trash. Its lineage is the entry, then its parent, and so on up to the
+// top of its item.
+pub data TrashPlace { lineage: List<Entry> } where lineage.size > 0
+
+pub fn TrashPlace.entry(self) -> read Entry { @lineage[0] }
+pub fn TrashPlace.id(self) -> Int { @lineage[0].id }
+pub fn TrashPlace.item_id(self) -> Int { @lineage[@lineage.size - 1].id }
+
+// What follows its item's old path in its own, which is nothing for the item itself.
+pub fn TrashPlace.path_in_item(self) -> Text {
+  @lineage[..@lineage.size - 1].reversed().map(entry => "/{entry.name}").join("")
+}
+
+// Some of a team's entries, by id, with everything that encloses them. To follow shortcuts, it also
+// needs all that they lead to.
 pub data Excerpt { entries: Map<Int, Entry> }
 
 pub fn Excerpt.of(entries: [Entry]) -> Excerpt {
@@ -117,6 +131,19 @@ pub fn Excerpt.locate(self, id: Int) -> Place? {
     if entry.trashed_at is not none { return none }
     lineage.push(entry)
     at = entry.parent_id else return Place { lineage }
+  }
+
+  panic("no entry is deeper than max_depth, or inside itself")
+}
+
+// Returns none unless the entry is an item, or a part of one.
+pub fn Excerpt.locate_in_trash(self, id: Int) -> TrashPlace? {
+  var lineage = List<Entry>(), at = id
+  while lineage.size <= max_depth {
+    entry = try @entries.get(at)
+    lineage.push(entry)
+    if entry.trashed_at is not none { return TrashPlace { lineage } }
+    at = try entry.parent_id
   }
 
   panic("no entry is deeper than max_depth, or inside itself")
