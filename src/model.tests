@@ -76,6 +76,12 @@ pub fn Model.trashed_children(self, folder: Int) -> List<Int> {
   @all().filter(n => @item_of(n) == item and @nodes[n].parent == folder)
 }
 
+pub fn Model.search_trash(self, text: Str) -> List<Int> {
+  @all().filter(
+    n => @item_of(n) is not none and @nodes[n].name.lower_ascii().contains(text.lower_ascii())
+  )
+}
+
 // An item or a part, and all that's beneath it. Of its item's nodes, they had it above them.
 fn Model.trashed_branch(self, top: Int) -> List<Int> {
   item = @item_of(top) else fail refused(:not_found)

@@ -21,6 +21,20 @@ fn is_forbidden(char: Char) -> Bool { char is '/' | '\u{0}'..='\u{1f}' | '\u{7f}
 // an accent was typed, count as one.
 pub fn key(name: Str) -> Text { unicode.name_key(name) }
 
+// A key joins an accent to its letter only if Unicode has one character for both. Any other follows
+// its letter, and matches this regular expression of Postgres's.
+pub const loose_accent: Str = `[\u0300-\u036f]`
+
+// A regular expression for a key that has the text, and no further accent on its last letter.
+pub fn search_pattern(text: Str) -> Text {
+  key(text).char_list().map(char => escaped(char)).join("") + "(?!{loose_accent})"
+}
+
+// Only an ASCII character can have a special meaning.
+fn escaped(char: Char) -> Text {
+  if Int(char) < 128 { `\u` + Int(char).hex(4) } else { "{char}" }
+}
+
 const max_extension_bytes = 16
 
 // Makes "report (2).pdf" of "report.pdf", and shortens the first part if there's no room.

@@ -166,6 +166,11 @@ fn expect_same_trashed_children(team: Team, model: Model, ids: Map<Int, Int>, fo
     == children.sorted_by(n => model.nodes[n].name.lower_ascii()).map(n => in_trash(model, ids, n))
 }
 
+fn expect_same_search(team: Team, model: Model, ids: Map<Int, Int>, text: Str) {
+  expect items<InTrash>(team.get("/trash/search?name={text}"))
+    == model.search_trash(text).map(n => in_trash(model, ids, n)).sorted_by(found => found.id)
+}
+
 data Broken is Json { shortcut: Shown, dead_end_id: Int, reason: Text }
 
 fn expect_same_broken_shortcuts(team: Team, model: Model, ids: Map<Int, Int>) {
@@ -274,6 +279,7 @@ fn Run.step(edit self, action: Action) -> List<Reason> {
   expect_same_trash(@team, @model, @ids)
   trashed = pick(edit @rng, @model, @first, n => @model.item_of(n) is not none)
   expect_same_trashed_children(@team, @model, @ids, trashed)
+  expect_same_search(@team, @model, @ids, some_names[@rng.below(some_names.size)])
   expect_same_broken_shortcuts(@team, @model, @ids)
   expect_same_resolution(@team, @model, @ids, random_path(edit @rng, @model))
   folder = pick(edit @rng, @model, @first, n => @model.folder_at(n) is not none)

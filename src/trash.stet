@@ -13,6 +13,7 @@ import server/verbs { Verbs }
 import ./access { Admin, Entries, Login, Member }
 import ./branches { Destination }
 import ./entries { View }
+import ./names { Name }
 import ./store
 import ./teams { Paging }
 import ./tree { Entry, Kind }
@@ -21,6 +22,7 @@ pub fn add_routes(edit router: http.Router<Login>) {
   router.change("POST /teams/:team/entries/:id/trash", trash)
   router.query("GET /teams/:team/trash", list_trash)
   router.query("GET /teams/:team/trash/:id/children", list_children)
+  router.query("GET /teams/:team/trash/search", search)
   router.change("POST /teams/:team/trash/:id/restore", restore)
   router.with(
     branches.rewrites_a_branch,
@@ -79,6 +81,43 @@ fn list_children(member: Member, edit tx: Tx, id: Int, paging: Paging) -> Page<T
   (page, path) = (entries.children(edit tx, member, id, paging), folder.path_in_item())
   Page {
     items: page.items.map(child => item.of_entry(child, "{path}/{child.name}")),
+    next: page.next,
+  }
+}
+
+data Search is http.Query { name: Name }
+data Found is Row { id: Int }
+
+// This walks down from every item, so it reads all of the trash and nothing that's live. A long
+// pattern is far slower than `strpos`, so it's tried only on the few names that need it.
+fn named_like(member: Member, text: Str) -> sql.Rows<Found> {
+  """
+    with recursive trashed as (
+      select id, kind, name_key from {member.entries()} where trashed_at is not null
+      union all
+      select child.id, child.kind, child.name_key from trashed,
+        lateral (select * from {member.entries()} where entry.parent_id = trashed.id offset 0) child
+      where trashed.kind = 'folder')
+    select id from trashed
+    where strpos(name_key, {names.key(text)}) > 0
+      and (name_key !~ {names.loose_accent} or name_key ~ {names.search_pattern(text)})
+    """
+}
+
+// Paths are worked out only for the page, since each can take 25 KB.
+fn search(member: Member, edit tx: Tx, wanted: Search, paging: Paging) -> Page<TrashView> {
+  page = tx.page<Found>(named_like(member, wanted.name), "id", paging.page())
+  excerpt = store.enclosing(edit tx, member, page.items.map(found => found.id))
+  places = page.items.map(
+    found => excerpt.locate_in_trash(found.id) else panic("the query only finds trashed entries")
+  )
+  item_ids = places.map(place => place.item_id())
+  tops = tx.all<TrashView>("select * from {items(member)} item where id = any({item_ids})")
+  by_id = Map.of(tops, item => (item.item_id, item))
+  Page {
+    items: places.map(
+      place => by_id[place.item_id()].of_entry(place.entry(), place.path_in_item())
+    ),
     next: page.next,
   }
 }

@@ -54,6 +54,8 @@ fn rows(reply: Reply) -> List<Listed> { json.decode_strict<List<Listed>>(reply.j
 
 fn Team.items(self) -> List<Listed> { rows(@get("/trash")) }
 fn Team.look_in(self, id: Int) -> Reply { @get("/trash/{id}/children") }
+fn Team.search(self, text: Str) -> Reply { @get("/trash/search?name={text.percent_encode()}") }
+fn Team.found(self, text: Str) -> List<Text> { texts(@search(text), "items", "name") }
 
 // What a part of this item should show.
 fn Listed.part(self, id: Int, kind: Str, old_path: Str, bytes: Int) -> Listed {
@@ -112,5 +114,74 @@ test "a trashed folder's children come a page at a time, with the paths that the
     rest = team.get("/trash/{docs}/children?after={first.text_at("next")}")
     expect texts(rest, "items", "name") == ["c"]
     expect rows(team.look_in(rest.int_at("items.0.id"))) == []
+  })
+}
+
+test "a search finds the items and parts whose own names have the text" {
+  with_office(office => {
+    member = office.member
+    items = member.items()
+    expect rows(member.search(".TXT"))
+      == [items[1], items[0].part(office.notes, "file", "/clients/acme/notes.txt", 20)]
+    expect rows(member.search("acme"))
+      == [items[0].part(office.acme, "folder", "/clients/acme", 25)]
+    for text in ["new", "%", "_"] { expect member.found(text) == [] }
+
+    expect Team { ..member, client: sign_up("cy") }.search("acme").status() == 404
+    expect new_team(member.client).found("acme") == []
+  })
+}
+
+test "the text of a search has to be a valid name" {
+  with_team(team => {
+    expect team.get("/trash/search").status() == 400
+    for text in ["", ".", "a/b", " a", "a\u{0}", "a".repeat(256)] {
+      expect team.search(text).status() == 400
+    }
+
+    for text in ["a".repeat(255), "ΐİ".repeat(63)] { expect team.found(text) == [] }
+  })
+}
+
+// Trashes a folder that has files of these names.
+fn Team.trash_files(self, names: [Text]) {
+  folder = @folder(@root, "0")
+  for name in names { _ = @file(folder, name, 0) }
+  _ = @trash(folder)
+}
+
+test "a search ignores case and how an accent was typed, but not the accent" {
+  with_team(team => {
+    // Unicode has no one character for a q with an accent.
+    names: List<Text> = ["Café 1", "cafe\u{301} 2", "cafe", "q\u{301}", "q\u{301}Q", "ΟΔΟΣΤΡΩΜΑ"]
+    team.trash_files(names)
+    for text in ["CAFÉ", "cafe\u{301}", "é"] { expect team.found(text) == names[..2] }
+    expect team.found("cafe") == ["cafe"]
+    expect team.found("Q\u{301}") == names[3..5]
+    expect team.found("q") == [names[4]]
+    expect team.found("οδος") == [names[5]]
+  })
+}
+
+test "no character of a search is a wildcard" {
+  with_team(team => {
+    ending = each("b", "b\u{302}")  // A name with a loose accent is matched in another way.
+    names = `%_\*?.+^$|()[]{}'"😀`.char_list().map(char => "a{char}{ending}")
+    team.trash_files(names + ["ax{ending}", "a{ending}", "語"])
+    for name in names { expect team.found(name) == [name] }
+    expect team.found(`\`) == [names[2]]
+  })
+}
+
+test "a search comes a page at a time, by rising id over all the items" {
+  with_team(team => {
+    folders = ["x", "y"].map(name => team.folder(team.root, name))
+    for n in 0..5 { _ = team.file(folders[n % 2], "file {9 - n}", 1) }
+    for folder in folders { _ = team.trash(folder) }
+
+    first = team.get("/trash/search?name=file&limit=3")
+    expect texts(first, "items", "old_path") == ["/x/file 9", "/y/file 8", "/x/file 7"]
+    rest = team.get("/trash/search?name=file&after={first.text_at("next")}")
+    expect texts(rest, "items", "old_path") == ["/y/file 6", "/x/file 5"]
   })
 }
