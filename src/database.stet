@@ -170,5 +170,6 @@ pub Migrations is db.Schema {
     db_rules.drop("never_inside_itself"),
     triggers.usage,
     db_rules.drop("usage_adds_up"),
+    triggers.restoring_parts,
   ]
 }

@@ -70,11 +70,15 @@ test "usage has to add up in every folder that a write touches, but only by the 
   with_team(team => {
     (from, to) = (team.folder(team.root, "from"), team.folder(team.root, "to"))
     file = team.file(from, "file", 5)
-    change: List<sql.Statement> = match each(0..5) {
+    change: List<sql.Statement> = match each(0..6) {
       0 => [insertion(to, "file", 3), growing([to], 3), growing([team.root], 3)]
       1 => [growing([file], 3), growing([from], 3), growing([team.root], 3)]
       2 => [moving(file, to), growing([from, team.root], -5), growing([to, team.root], 5)]
       3 => [trashing(file), growing([from], -5), growing([team.root], -5)]
+      4 => {
+        _ = team.trash(from)
+        [moving(file, to), growing([from], -5), growing([to, team.root], 5)]
+      }
       else => {
         _ = team.trash(file)
         [moving(file, to), growing([to], 5), growing([team.root], 5)]
@@ -230,6 +234,9 @@ test "the database allows just as deep a tree as the server can walk" {
     (tall, trashed) = (team.folder(team.root, "tall"), team.folder(team.root, "trashed"))
     low = team.nest(team.root, tree.max_depth - 2)
     _ = (team.file(team.nest(tall, 1), "a", 0), team.nest(trashed, 2), team.trash(trashed))
+    item = team.folder(team.root, "item")
+    part = team.folder(item, "part")
+    _ = (team.nest(part, 2), team.trash(item))
     lowest = team.nest(low, 2)
 
     for statement in [
@@ -237,12 +244,18 @@ test "the database allows just as deep a tree as the server can walk" {
       nesting(low, 3),
       moving(tall, low),
       moving(trashed, low),
+      moving(part, low),
     ] {
       expect is_refused_by("live_within_100_levels", statement)
     }
 
     higher = team.get("/entries/{low}").int_at("parent_id")
-    for statement in [nesting(low, 2), moving(tall, higher), moving(trashed, higher)] {
+    for statement in [
+      nesting(low, 2),
+      moving(tall, higher),
+      moving(trashed, higher),
+      moving(part, higher),
+    ] {
       execute_plainly(statement)
     }
   })
@@ -337,7 +350,7 @@ test "the database lets no restore revive what was trashed separately" {
     // It can't come back beside the folder, whole or in part.
     restore = moving(folder, team.root)
     expect are_refused_by("restore_stands_alone", [restore, moving(early, folder)])
-    expect are_refused_by("trash_is_sealed", [restore, moving(inside_early, folder)])
+    expect are_refused_by("restore_stands_alone", [restore, moving(inside_early, folder)])
 
     // Nor can it become part of a folder that's in the trash, or on its way there.
     expect is_refused_by("live_within_100_levels", moving(early, folder))
@@ -349,6 +362,50 @@ test "the database lets no restore revive what was trashed separately" {
     execute_plainly(restore)
     execute_plainly(moving(early, folder))
     expect team.path_of(inside_early) == "/folder/early/a"
+  })
+}
+
+test "the database lets a part leave the trash only for a live folder, and with nothing else" {
+  with_team(team => {
+    (item, live) = (team.folder(team.root, "item"), team.folder(team.root, "live"))
+    elsewhere = team.folder(team.root, "elsewhere")
+    (part, sibling) = (team.folder(item, "part"), team.folder(item, "sibling"))
+    (early, kept) = (team.folder(part, "early"), team.file(part, "kept", 0))
+    inside_early = team.file(early, "a", 0)
+    _ = (team.trash(early), team.trash(item))
+    before = all_rows()
+
+    restore = moving(part, team.root)
+    for other in [early, inside_early, sibling, item, live] {
+      expect are_refused_by("restore_stands_alone", [restore, moving(other, part)])
+      expect are_refused_by("restore_stands_alone", [moving(other, elsewhere), restore])
+    }
+
+    expect is_refused_by(
+      "restore_stands_alone",
+      "update entry set parent_id = {live} where id in ({part}, {inside_early})",
+    )
+    expect are_refused_by("restore_stands_alone", [restore, trashing(kept)])
+
+    // It can't move within its item, join another or become one.
+    expect is_refused_by("live_within_100_levels", moving(kept, sibling))
+    expect is_refused_by("live_within_100_levels", moving(inside_early, part))
+    expect is_refused_by("trash_is_sealed", trashing(part))
+    expect all_rows() == before
+
+    execute_plainly(restore)
+    expect team.path_of(kept) == "/part/kept"
+  })
+}
+
+test "the database lets no part overfill a quota" {
+  with_team(team => {
+    (item, small) = (team.folder(team.root, "item"), team.folder(team.root, "small"))
+    part = team.file(item, "part", 5)
+    _ = (team.trash(item), team.set_quota(small, 4))
+    restore: List<sql.Statement> = [moving(part, small), growing([item], -5)]
+    expect are_refused_by("usage_adds_up", restore)
+    expect are_refused_by("within_quota", restore + [growing([small, team.root], 5)])
   })
 }
 

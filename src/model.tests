@@ -236,12 +236,12 @@ pub fn Model.after(self, action: Action) -> Model {
       }
     }
     :restore(node, to) => {
-      if not @is_item(node) { fail refused(:not_found) }
-      home = @nodes[node].old_folders.first_where(n => @is_live(n)) else 0
+      item = @item_of(node) else fail refused(:not_found)
+      home = @nodes[item].old_folders.first_where(n => @is_live(n)) else 0
       folder = @find_folder(to.parent else home)
       next.nodes[node].parent = folder
       next.nodes[node].name = to.name else @free_name(folder, @nodes[node])
-      next.empty_from_trash(node, :live)
+      for n in @trashed_branch(node) { next.nodes[n].state = :live }
     }
     :purge(node) => {
       if not @is_item(node) { fail refused(:not_found) }

@@ -25,6 +25,7 @@ fn random_action(edit rng: random.Rng, model: Model, first: Int) -> Action {
   node = pick(edit rng, model, first, n => model.is_live(n))
   folder = pick(edit rng, model, first, n => model.folder_at(n) is not none)
   trashed = pick(edit rng, model, first, n => model.is_item(n))
+  part = pick(edit rng, model, first, n => model.item_of(n) is not none and not model.is_item(n))
   link =
     pick(edit rng, model, first, n => model.is_live(n) and model.nodes[n].shape is :shortcut(_))
   name = some_names[rng.below(some_names.size)]
@@ -33,7 +34,7 @@ fn random_action(edit rng: random.Rng, model: Model, first: Int) -> Action {
     name: if rng.below(3) == 0 { name } else { none },
   }
 
-  match rng.below(23) {
+  match rng.below(25) {
     0..=2 => :add(folder, name, :folder)
     3..=5 => :add(folder, name, :file(rng.below(6)))
     6 => :add(folder, name, :shortcut(node))
@@ -46,6 +47,8 @@ fn random_action(edit rng: random.Rng, model: Model, first: Int) -> Action {
     17 => :restore(trashed, Wish { parent: none, name: none })
     18 => :restore(trashed, to)
     19 if rng.below(2) == 0 => :purge(trashed)
+    20 => :restore(part, Wish { parent: none, name: none })
+    21 => :restore(part, to)
     else => :move(node, to)
   }
 }

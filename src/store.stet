@@ -76,8 +76,20 @@ pub fn find_in_trash(edit tx: Tx, member: Member, id: Int) -> TrashPlace {
     else fail error.not_found("there's no entry {id} in the trash")
 }
 
-// The top of a trashed branch, and the folders that enclosed it, innermost first.
-pub data Trashed is Row { entry: Entry, old_folder_ids: List<Int> }
+// The folders that enclosed an item, innermost first.
+data Origin is Row { old_folder_ids: List<Int> }
+
+// Where a restore goes by default. A part goes where its item would.
+pub fn find_home(edit tx: Tx, member: Member, source: TrashPlace) -> Place {
+  Origin { old_folder_ids } = row.required(tx.one<Origin>("""
+    select * from {member.entries()} where id = {source.item_id()} and old_folder_ids is not null
+    """))
+  around(edit tx, member, old_folder_ids).home_for(old_folder_ids)
+    else panic("the root enclosed it, and is always live")
+}
+
+// The top of a trashed branch.
+pub data Trashed is Row { entry: Entry }
 
 pub fn find_trashed(edit tx: Tx, member: Member, id: Int) -> Trashed {
   tx.one<Trashed>("select * from {member.entries()} where id = {id} and old_folder_ids is not null")
@@ -248,15 +260,17 @@ pub fn move(edit tx: Tx, member: Member, source: Place, folder: Place, name: Str
   attach(edit tx, member, source.entry(), source.lineage[1..], folder, name)
 }
 
-pub fn restore(edit tx: Tx, member: Member, item: Trashed, folder: Place, name: Str) {
-  attach(edit tx, member, item.entry, [], folder, name)
+pub fn restore(edit tx: Tx, member: Member, source: TrashPlace, folder: Place, name: Str) {
+  attach(edit tx, member, source.entry(), source.lineage[1..], folder, name)
 }
 
-// Puts a branch in a folder. `from` is the folders that enclose it now, and is empty in the trash.
+// Puts a branch in a folder. `from` is the folders that enclose it now. In the trash those end at
+// the top of its item, so an item has none.
 fn attach(edit tx: Tx, member: Member, top: Entry, from: [Entry], folder: Place, name: Str) {
   check_name_is_free(edit tx, member, folder, name, top.id)
 
-  // Measuring a branch reads all of it, so that's only done if it goes deeper.
+  // Measuring a branch reads all of it, so that's only done if it gets more folders above it than
+  // it has. A part had more than `from` when it was live, and it fitted then.
   if folder.lineage.size > from.size { check_depth(folder, count_levels(edit tx, member, top.id)) }
 
   shift_bytes(edit tx, member, top.bytes, from, folder.lineage)

@@ -2,7 +2,9 @@
 //
 // Trashing a branch cuts its top off from its parent, and restoring it joins that one entry on
 // again. So whatever was trashed from inside it earlier is no longer part of it, and doesn't come
-// back. Such a branch is an item, and each entry beneath its top is a part.
+// back. Such a branch is an item, and each entry beneath its top is a part. A part is restored
+// in the same way, by joining it to a live folder, and its bytes leave the folders that stay
+// behind.
 import json { Json }
 import sql { Row }
 import server/db { Page, Tx }
@@ -124,16 +126,15 @@ fn search(member: Member, edit tx: Tx, wanted: Search, paging: Paging) -> Page<T
 
 // If its home has no room, the branch stays in the trash. It's never put somewhere else unasked.
 fn restore(member: Member, edit tx: Tx, id: Int, to: Destination) -> View {
-  item = store.find_trashed(edit tx, member, id)
+  source = store.find_in_trash(edit tx, member, id)
   folder = if to.parent_id is some(parent_id) {
     store.find_folder(edit tx, member, parent_id)
   } else {
-    store.around(edit tx, member, item.old_folder_ids).home_for(item.old_folder_ids)
-      else panic("the root enclosed it, and is always live")
+    store.find_home(edit tx, member, source)
   }
 
-  name = to.name else store.free_name(edit tx, member, folder, item.entry)
-  store.restore(edit tx, member, item, folder, name)
+  name = to.name else store.free_name(edit tx, member, folder, source.entry())
+  store.restore(edit tx, member, source, folder, name)
   entries.show(member, edit tx, id)
 }
 

@@ -25,7 +25,6 @@ test "a trashed branch frees its bytes and is out of reach, until it's restored"
       team.copy_to(branch, outer),
       team.add_file(branch, "b", 1),
       team.trash(branch),
-      team.restore(file),
       team.restore(outer),
     ] {
       expect reply.status() == 404

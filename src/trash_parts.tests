@@ -1,8 +1,11 @@
 // Looking inside the trash, and restoring or purging part of an item.
 import json { Json }
 import keys
+import tasks
 import server/scenarios { Reply, wait }
-import ./helpers { Team, is_conflict, new_team, sign_up, test_keys, texts, with_team }
+import ./helpers {
+  Team, all_rows, into, is_conflict, named, new_team, sign_up, test_keys, texts, with_team,
+}
 
 with scenarios
 with Keys, keys.KeyChecks = test_keys()
@@ -183,5 +186,122 @@ test "a search comes a page at a time, by rising id over all the items" {
     expect texts(first, "items", "old_path") == ["/x/file 9", "/y/file 8", "/x/file 7"]
     rest = team.get("/trash/search?name=file&after={first.text_at("next")}")
     expect texts(rest, "items", "old_path") == ["/y/file 6", "/x/file 5"]
+  })
+}
+
+// ## Restoring
+
+// Each as its path and its reason.
+fn Team.broken_shortcuts(self) -> List<Text> {
+  reply = @get("/broken-shortcuts")
+  reasons = texts(reply, "items", "reason")
+  List.filled_by(reasons.size, i => "{reply.text_at("items.{i}.shortcut.path")} {reasons[i]}")
+}
+
+test "a file comes back alone when its item has no room, and a refusal changes nothing" {
+  with_office(office => {
+    Office { member, clients, contract, .. } = office
+    _ = member.file(member.root, "Contract.pdf", 0)
+    (items, before) = (member.items(), all_rows())
+    for id in [clients, office.video] { expect is_conflict(member.restore(id), "over_quota") }
+    expect is_conflict(
+      member.post("/trash/{contract}/restore", named("contract.pdf")),
+      "name_taken",
+    )
+    expect member.post("/trash/{contract}/restore", into(office.raw)).status() == 404
+    expect all_rows() == before and items[0].bytes == 925
+
+    reply = member.restore(contract)
+    expect reply.text_at("path") == "/contract (2).pdf" and reply.int_at("id") == contract
+    expect member.usages([member.root]) == [805]
+    expect member.items() == [Listed { ..items[0], bytes: 920 }, items[1]]
+    expect rows(member.look_in(clients)).map(part => part.bytes) == [20, 900]
+    expect member.restore(contract).status() == 404
+  })
+}
+
+test "a folder comes back with its quota and shortcuts, and is home to what was trashed from it" {
+  with_office(office => {
+    team = office.team
+    reply = team.restore(office.acme)
+    expect reply.text_at("path") == "/acme"
+    expect reply.int_at("usage") == 25 and reply.int_at("quota") == 50
+    expect team.resolve("/go/contract.pdf").int_at("id") == office.contract
+    expect team.broken_shortcuts() == ["/acme/clips trashed"]
+    expect team.items().map(item => (item.id, item.bytes))
+      == [(office.clients, 900), (office.old_txt, 7)]
+
+    expect team.restore(office.old_txt).text_at("path") == "/acme/old.txt"
+    expect team.usages([team.root]) == [832]
+  })
+}
+
+test "a part goes where its item would, and not to a folder that has been above it" {
+  with_team(team => {
+    home = team.folder(team.root, "home")
+    item = team.folder(home, "item")
+    files = ["a", "b", "c"].map(name => team.file(team.folder(item, name), "file {name}", 1))
+    _ = (team.trash(item), team.post("/entries/{home}/move", named("renamed")))
+    expect team.restore(files[0]).text_at("path") == "/renamed/file a"
+
+    other = team.folder(team.root, "other")
+    expect team.post("/trash/{files[1]}/restore", into(other)).text_at("path") == "/other/file b"
+
+    _ = team.trash(home)
+    expect team.restore(files[2]).text_at("path") == "/file c"
+  })
+}
+
+test "every other route treats a part as not there" {
+  with_office(office => {
+    Office { team, acme, contract, .. } = office
+    before = all_rows()
+    for reply in [
+      team.get("/entries/{acme}"),
+      team.get("/entries/{acme}/children"),
+      team.get("/entries/{acme}/usage"),
+      team.set_quota(acme, 99),
+      team.resize(contract, 1),
+      team.add_file(acme, "a", 0),
+      team.add_shortcut(team.root, "a", acme),
+      team.move(contract, team.root),
+      team.copy_to(contract, team.root),
+      team.trash(contract),
+    ] {
+      expect reply.status() == 404
+    }
+
+    expect all_rows() == before
+  })
+}
+
+test "when two members restore a file and its folder at once, the file comes back once" {
+  with_office(office => {
+    Office { team, contract, .. } = office
+    statuses = simulate(only: [], () => tasks.map_index(2, i => if i == 0 {
+      team.restore(contract).status()
+    } else {
+      office.member.restore(office.acme).status()
+    }))
+
+    outcome = (statuses[0], statuses[1], team.path_of(contract))
+    expect outcome == (200, 200, "/contract.pdf") or outcome == (404, 200, "/acme/contract.pdf")
+    expect team.usages([team.root]) == [825] and team.items()[0].bytes == 900
+  })
+}
+
+test "only a part's own depth has to fit" {
+  with_team(team => {
+    outermost = team.nest(team.root, 1)
+    third_last = team.nest(outermost, 97)
+    second_last = team.nest(third_last, 1)
+    last = team.nest(second_last, 1)
+    _ = team.trash(outermost)
+    expect team.get("/trash/{second_last}/children").text_at("items.0.old_path") == "/d".repeat(100)
+
+    low = into(team.nest(team.root, 98))
+    expect is_conflict(team.post("/trash/{third_last}/restore", low), "too_deep")
+    expect team.post("/trash/{second_last}/restore", low).status() == 200
+    expect team.path_of(last) == "/d".repeat(100)
   })
 }

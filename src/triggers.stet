@@ -132,7 +132,8 @@ pub const depth = db.step(
     """,
 )
 
-// Nothing leaves the trash but one whole branch at a time, and nothing else is ever deleted.
+// Nothing leaves the trash but one branch at a time, and nothing else is ever deleted. Later steps
+// let that branch be a part of an item.
 pub const trash = db.step(
   "check_trash",
   """
@@ -247,5 +248,29 @@ pub const usage = db.step(
 
     create constraint trigger check_usage after insert on usage_to_check
       deferrable initially deferred for each row execute function check_usage()
+    """,
+)
+
+// Replaces the first check of `trash`. A part may leave the trash too, but only to join a folder,
+// which check_moved_depth finds live. That counts as a restore, so it has to stand alone.
+pub const restoring_parts = db.step(
+  "check_restoring_parts",
+  """
+    create or replace function check_relinking() returns trigger language plpgsql as $$
+    declare
+      earlier text := coalesce(current_setting('folders.relinked', true), '');
+      is_restore boolean;
+    begin
+      perform from team where id = old.team_id for no key update;
+
+      is_restore := live_depth(old.id) is null;
+      if is_restore and new.parent_id is null then perform refuse('trash_is_sealed'); end if;
+      if earlier = 'restore' or (is_restore and earlier <> '') then
+        perform refuse('restore_stands_alone');
+      end if;
+
+      perform set_config('folders.relinked', case when is_restore then 'restore' else 'other' end, true);
+      return new;
+    end $$
     """,
 )
