@@ -171,5 +171,6 @@ pub Migrations is db.Schema {
     triggers.usage,
     db_rules.drop("usage_adds_up"),
     triggers.restoring_parts,
+    triggers.purging_parts,
   ]
 }

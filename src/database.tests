@@ -70,7 +70,7 @@ test "usage has to add up in every folder that a write touches, but only by the 
   with_team(team => {
     (from, to) = (team.folder(team.root, "from"), team.folder(team.root, "to"))
     file = team.file(from, "file", 5)
-    change: List<sql.Statement> = match each(0..6) {
+    change: List<sql.Statement> = match each(0..7) {
       0 => [insertion(to, "file", 3), growing([to], 3), growing([team.root], 3)]
       1 => [growing([file], 3), growing([from], 3), growing([team.root], 3)]
       2 => [moving(file, to), growing([from, team.root], -5), growing([to, team.root], 5)]
@@ -78,6 +78,10 @@ test "usage has to add up in every folder that a write touches, but only by the 
       4 => {
         _ = team.trash(from)
         [moving(file, to), growing([from], -5), growing([to, team.root], 5)]
+      }
+      5 => {
+        _ = team.trash(from)
+        [deleting([file]), growing([from], -5)]
       }
       else => {
         _ = team.trash(file)
@@ -283,32 +287,38 @@ test "two moves that each fit can't go too deep together, in one statement or at
   })
 }
 
+// Why the second statement is refused, when it begins before the first has committed. It's tried
+// both with a snapshot for each statement, and with one for the whole transaction.
+fn refusal_in_race(first: sql.Statement, second: sql.Statement) -> Text {
+  is_serializable = each(false, true)
+  refusals = tasks.map_index(2, i => if i == 0 {
+    execute_and_linger(first, 2s)
+    Text()
+  } else {
+    _ = tasks.sleep(1s)
+    with db.Pool = db.new_pool(), db.Db = test_db.of_scene() {
+      {
+        if is_serializable {
+          db.serializable(tx => tx.execute(second))
+        } else {
+          db.read_committed(tx => tx.execute(second))
+        }
+
+        Text()
+      } catch e {
+        "{e.detail()}"
+      }
+    }
+  })
+
+  refusals[1]
+}
+
 test "two folders can't go into each other, even by a writer that reads an old snapshot" {
   with_team(team => {
     (a, b) = (team.folder(team.root, "a"), team.folder(team.root, "b"))
     (in_a, in_b) = (team.nest(a, 1), team.nest(b, 1))
-    is_serializable = each(false, true)
-    _ = tasks.map_index(2, i => if i == 0 {
-      execute_and_linger(moving(a, in_b), 2s)
-    } else {
-      _ = tasks.sleep(1s)
-      with db.Pool = db.new_pool(), db.Db = test_db.of_scene() {
-        refusal = {
-          if is_serializable {
-            db.serializable(tx => tx.execute(moving(b, in_a)))
-          } else {
-            db.read_committed(tx => tx.execute(moving(b, in_a)))
-          }
-
-          Text()
-        } catch e {
-          "{e.detail()}"
-        }
-
-        expect refusal.contains("never_inside_itself")
-      }
-    })
-
+    expect refusal_in_race(moving(a, in_b), moving(b, in_a)).contains("never_inside_itself")
     expect team.path_of(in_a) == "/b/d/a/d"
     expect is_refused_by("never_inside_itself", moving(a, a))
   })
@@ -409,25 +419,39 @@ test "the database lets no part overfill a quota" {
   })
 }
 
-test "the database deletes only whole branches that are in the trash" {
+fn deleting(ids: [Int]) -> sql.Statement { "delete from entry where id = any({ids})" }
+
+test "the database deletes only what's in the trash, and only with all that's beneath it" {
   with_team(team => {
     (empty, trashed) = (team.folder(team.root, "empty"), team.folder(team.root, "trashed"))
-    inner = team.folder(trashed, "inner")
+    (inner, part) = (team.folder(trashed, "inner"), team.folder(trashed, "part"))
+    inside_part = team.file(part, "a", 0)
     shortcut = team.shortcut(team.root, "link", empty)
     _ = team.trash(trashed)
 
     doomed: List<List<Int>> = [
       [empty],
       [shortcut],
-      [inner],
-      [trashed, inner, empty],
+      [inner, empty],
+      [trashed, inner, part, inside_part, empty],
       [team.root, empty, shortcut],
     ]
-    for ids in doomed {
-      expect is_refused_by("only_trash_is_deleted", "delete from entry where id = any({ids})")
-    }
+    for ids in doomed { expect is_refused_by("only_trash_is_deleted", deleting(ids)) }
+    expect is_refused_by("parent_is_a_folder", deleting([part]))
 
-    execute_plainly("delete from entry where id in ({trashed}, {inner})")
+    execute_plainly(deleting([part, inside_part]))
+    execute_plainly(deleting([trashed, inner]))
+  })
+}
+
+test "a part can't be deleted once its item is restored, even by a writer that reads an old snapshot" {
+  with_team(team => {
+    item = team.folder(team.root, "item")
+    part = team.file(item, "part", 0)
+    _ = team.trash(item)
+    expect refusal_in_race(moving(item, team.root), deleting([part]))
+      .contains("only_trash_is_deleted")
+    expect team.path_of(part) == "/item/part"
   })
 }
 

@@ -243,21 +243,12 @@ pub fn Model.after(self, action: Action) -> Model {
       next.nodes[node].name = to.name else @free_name(folder, @nodes[node])
       for n in @trashed_branch(node) { next.nodes[n].state = :live }
     }
-    :purge(node) => {
-      if not @is_item(node) { fail refused(:not_found) }
-      next.empty_from_trash(node, :purged)
-    }
+    :purge(node) => for n in @trashed_branch(node) { next.nodes[n].state = :purged }
   }
 
   reasons = next.broken_rules()
   if not reasons.is_empty() { fail Refused { reasons } }
   next
-}
-
-fn Model.empty_from_trash(edit self, top: Int, state: State) {
-  for edit node in @nodes {
-    if node.state == :trashed_with(top) { node.state = state }
-  }
 }
 
 fn Model.add_copy(edit self, top: Int, folder: Int, top_name: Text) {

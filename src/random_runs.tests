@@ -34,7 +34,7 @@ fn random_action(edit rng: random.Rng, model: Model, first: Int) -> Action {
     name: if rng.below(3) == 0 { name } else { none },
   }
 
-  match rng.below(25) {
+  match rng.below(26) {
     0..=2 => :add(folder, name, :folder)
     3..=5 => :add(folder, name, :file(rng.below(6)))
     6 => :add(folder, name, :shortcut(node))
@@ -49,6 +49,7 @@ fn random_action(edit rng: random.Rng, model: Model, first: Int) -> Action {
     19 if rng.below(2) == 0 => :purge(trashed)
     20 => :restore(part, Wish { parent: none, name: none })
     21 => :restore(part, to)
+    22 if rng.below(2) == 0 => :purge(part)
     else => :move(node, to)
   }
 }
@@ -331,7 +332,7 @@ test "it also agrees at the bottom of the deepest tree, and the end of the longe
 
     expect run.step(:add(0, "a", :shortcut(link))) == [:too_many_hops]
     var reasons = List<Reason>()
-    for _ in 0..80 { reasons.append(run.random_step()) }
+    for _ in 0..120 { reasons.append(run.random_step()) }
     expect reasons.has(:too_deep)
   })
 }

@@ -88,14 +88,6 @@ pub fn find_home(edit tx: Tx, member: Member, source: TrashPlace) -> Place {
     else panic("the root enclosed it, and is always live")
 }
 
-// The top of a trashed branch.
-pub data Trashed is Row { entry: Entry }
-
-pub fn find_trashed(edit tx: Tx, member: Member, id: Int) -> Trashed {
-  tx.one<Trashed>("select * from {member.entries()} where id = {id} and old_folder_ids is not null")
-    else fail error.not_found("there's no entry {id} in the trash")
-}
-
 pub fn child_named(edit tx: Tx, member: Member, folder: Place, name: Str) -> Entry? {
   tx.one<Entry>("""
     select * from {member.entries()} where parent_id = {folder.id()} and name_key = {names.key(name)}
@@ -293,11 +285,12 @@ pub fn trash(edit tx: Tx, member: Member, source: Place) {
     """)
 }
 
-pub fn purge(edit tx: Tx, admin: Admin, item: Trashed) {
+pub fn purge(edit tx: Tx, admin: Admin, source: TrashPlace) {
   member = admin.member
+  shift_bytes(edit tx, member, source.entry().bytes, source.lineage[1..], [])
   count = tx.execute_and_count("""
     delete from {member.editable_entries()}
-    where id = any(array(select branch.id from {branch(member, item.entry.id)} branch))
+    where id = any(array(select branch.id from {branch(member, source.id())} branch))
     """)
   tx.must_change("update {member.team_row()} set entry_count = entry_count - {count}")
 }

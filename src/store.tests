@@ -1,11 +1,12 @@
-// How entries get their ids. The rest of the store is tested through each module's routes.
+// How entries get their ids, and that old rows still work. The rest of the store is tested through
+// each module's routes.
 import keys
 import server/db { Schema }
 import server/scenarios
 import server/test_db
 import ./database
 import ./helpers {
-  Team, execute_plainly, is_conflict, new_team, operator, test_keys, with_team, with_token,
+  Team, execute_plainly, is_conflict, new_team, operator, test_keys, texts, with_team, with_token,
 }
 import ./main
 
@@ -52,16 +53,39 @@ const old_team: Sql = """
   select setval('entry_id_seq', 5)
   """
 
-test "a team from the first release keeps its ids, and works beside new entries" {
-  steps = database.Migrations.steps
-  test_db.run(main.main, steps[..8], inserts: [old_team], () => {
+// Starts the server on rows that the first release wrote.
+fn with_old_team(inserts: [Sql], scene: fn(Team)) {
+  test_db.run(main.main, database.Migrations.steps[..8], inserts: inserts, () => {
     token = operator().post("/accounts/ann/token", "").text_at("token")
-    team = Team { client: with_token("ann", token), path: "/teams/1", root: 1 }
+    scene(Team { client: with_token("ann", token), path: "/teams/1", root: 1 })
+  })
+}
+
+test "a team from the first release keeps its ids, and works beside new entries" {
+  with_old_team([old_team], team => {
     twin = team.copy_to(2, team.root).int_at("id")
     _ = (team.shortcut(2, "new", twin), team.shortcut(twin, "old", 2))
     expect team.resolve("/art/new/old/a").int_at("id") == 3
     expect is_conflict(team.resolve("/art/new/broken"), "leads_nowhere")
     expect team.usages([team.root]) == [10]
     expect new_team(team.client).root == 6
+  })
+}
+
+const old_trash: Sql = """
+  with emptied as (update entry set bytes = 0 where id = 1)
+  update entry
+  set parent_id = null, trashed_at = now(), trashed_by = 'ann', old_path = '/art', old_folder_ids = array[1]
+  where id = 2
+  """
+
+test "what the first release trashed can be looked in, and restored or purged in part" {
+  with_old_team([old_team, old_trash], team => {
+    expect texts(team.get("/trash/2/children"), "items", "old_path") == ["/art/a", "/art/broken"]
+    expect texts(team.get("/trash/search?name=A"), "items", "old_path") == ["/art", "/art/a"]
+    expect team.restore(3).text_at("path") == "/a"
+    expect team.delete("/trash/5").status() == 204
+    expect team.get("/trash").int_at("items.0.bytes") == 0
+    expect team.get("/trash/2/children").int_at("items.size") == 0
   })
 }

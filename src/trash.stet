@@ -2,9 +2,8 @@
 //
 // Trashing a branch cuts its top off from its parent, and restoring it joins that one entry on
 // again. So whatever was trashed from inside it earlier is no longer part of it, and doesn't come
-// back. Such a branch is an item, and each entry beneath its top is a part. A part is restored
-// in the same way, by joining it to a live folder, and its bytes leave the folders that stay
-// behind.
+// back. Such a branch is an item, and each entry beneath its top is a part. A part is restored or
+// purged in the same way as an item, and its bytes also leave the folders that stay behind.
 import json { Json }
 import sql { Row }
 import server/db { Page, Tx }
@@ -139,6 +138,6 @@ fn restore(member: Member, edit tx: Tx, id: Int, to: Destination) -> View {
 }
 
 fn purge(admin: Admin, edit tx: Tx, id: Int) {
-  item = store.find_trashed(edit tx, admin.member, id)
-  store.purge(edit tx, admin, item)
+  source = store.find_in_trash(edit tx, admin.member, id)
+  store.purge(edit tx, admin, source)
 }

@@ -4,7 +4,8 @@ import keys
 import tasks
 import server/scenarios { Reply, wait }
 import ./helpers {
-  Team, all_rows, into, is_conflict, named, new_team, sign_up, test_keys, texts, with_team,
+  Team, all_rows, execute_plainly, into, is_conflict, named, new_team, sign_up, test_keys, texts,
+  with_team,
 }
 
 with scenarios
@@ -303,5 +304,62 @@ test "only a part's own depth has to fit" {
     expect is_conflict(team.post("/trash/{third_last}/restore", low), "too_deep")
     expect team.post("/trash/{second_last}/restore", low).status() == 200
     expect team.path_of(last) == "/d".repeat(100)
+  })
+}
+
+// ## Purging
+
+test "an admin drops one huge part, and the rest can then be restored" {
+  with_office(office => {
+    Office { team, member, clients, raw, .. } = office
+    expect member.delete("/trash/{raw}").status() == 403
+    expect team.joined_by("cy", "admin").delete("/trash/{raw}").status() == 204
+    expect team.items()[0].bytes == 25 and team.found("video") == []
+    for id in [raw, office.video] { expect team.delete("/trash/{id}").status() == 404 }
+
+    expect member.restore(clients).status() == 200
+    expect team.usages([team.root]) == [825]
+    expect team.items().map(item => item.id) == [office.old_txt]
+    expect team.broken_shortcuts() == ["/clients/acme/clips purged"]
+  })
+}
+
+test "an item outlasts all of its parts, and so does what was trashed from them" {
+  with_office(office => {
+    team = office.team
+    items = team.items()
+    for id in [office.acme, office.raw] { expect team.delete("/trash/{id}").status() == 204 }
+    expect team.broken_shortcuts() == ["/go purged"]
+    expect team.items() == [Listed { ..items[0], bytes: 0 }, items[1]]
+
+    expect team.restore(office.clients).int_at("usage") == 0
+    expect team.get("/entries/{office.clients}/children").int_at("items.size") == 0
+    expect team.restore(office.old_txt).text_at("path") == "/clients/old.txt"
+  })
+}
+
+test "a purged part gives back just its own entries" {
+  with_office(office => {
+    team = office.team
+    execute_plainly("update team set entry_count = 200000")
+    expect team.delete("/trash/{office.acme}").status() == 204
+    for name in ["a", "b", "c", "d"] { expect team.add_file(team.root, name, 0).status() == 201 }
+    expect is_conflict(team.add_file(team.root, "e", 0), "too_many_entries")
+  })
+}
+
+test "when a part is purged as its item is restored, nothing live is destroyed" {
+  with_office(office => {
+    Office { team, notes, .. } = office
+    _ = team.set_quota(team.root, 2000)
+    statuses = simulate(only: [], () => tasks.map_index(2, i => if i == 0 {
+      team.delete("/trash/{notes}").status()
+    } else {
+      office.member.restore(office.clients).status()
+    }))
+
+    outcome =
+      (statuses[0], statuses[1], team.get("/entries/{notes}").status(), team.usages([team.root])[0])
+    expect outcome == (204, 200, 404, 1705) or outcome == (404, 200, 200, 1725)
   })
 }

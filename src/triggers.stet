@@ -274,3 +274,27 @@ pub const restoring_parts = db.step(
     end $$
     """,
 )
+
+// Replaces the second check of `trash`. Each deleted entry is the top of an item, goes with its
+// parent, or leaves a parent that's in the trash. That parent's usage then has to be added up.
+pub const purging_parts = db.step(
+  "check_purging_parts",
+  """
+    create or replace function check_removed() returns trigger language plpgsql
+    set enable_seqscan = off set jit = off as $$
+    declare
+      kept bigint[] := array(
+        select parent_id from removed where trashed_at is null except select id from removed);
+    begin
+      -- A lock alone wouldn't stop a transaction whose snapshot is older than the item's restore.
+      update team set name = name where id = any(array(select distinct team_id from removed));
+
+      -- A null is the parent of a root.
+      if exists (select from unnest(kept) as parent (id) where id is null or live_depth(id) is not null)
+      then perform refuse('only_trash_is_deleted'); end if;
+
+      if cardinality(kept) > 0 then insert into usage_to_check (folder_ids) values (kept); end if;
+      return null;
+    end $$
+    """,
+)

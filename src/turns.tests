@@ -158,6 +158,18 @@ test "no kind of change to a tree takes a lock that teams share" {
   })
 }
 
+test "nor does restoring or purging a part" {
+  with_team(team => {
+    item = team.folder(team.root, "item")
+    (kept, doomed) = (team.file(item, "kept", 1), team.file(item, "doomed", 1))
+    _ = team.trash(item)
+    while_committing("lock table st_rule_turns", () => {
+      expect without_waiting(() => team.restore(kept)).status() == 200
+      expect without_waiting(() => team.delete("/trash/{doomed}")).status() == 204
+    })
+  })
+}
+
 test "an account that's busy in many teams doesn't shut out other accounts" {
   with_team(team => {
     busy = List.filled_by(10, _ => new_team(team.client))
