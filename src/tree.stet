@@ -138,8 +138,34 @@ pub fn Excerpt.locate(self, id: Int) -> Place? {
 
 // Returns none unless the entry is an item, or a part of one.
 pub fn Excerpt.locate_in_trash(self, id: Int) -> TrashPlace? {
+  claim terminates
+  claim (result is not none) == any top_id: Int { @is_trashed_with(id, top_id) }
+  claim if result is some(place) { @entries.get(id) == some(place.lineage[0]) }
+
+  // The harm: something live is purged.
+  claim if result is not none { not @is_live(id) }
+
+  // The harm: a folder that stays behind is left out, so it goes on showing the part's bytes.
+  claim if result is some(place) {
+    @is_chain(place.lineage) and every i in 0..place.lineage.size {
+      (place.lineage[i].trashed_at is not none) == (i == place.lineage.size - 1)
+    }
+  }
+
   var lineage = List<Entry>(), at = id
   while lineage.size <= max_depth {
+    // The entry is wherever the rest of the way up is.
+    invariant @is_live(id) == @reaches_root(at, max_depth - lineage.size)
+    invariant every top_id: Int {
+      @is_trashed_with(id, top_id) == @reaches_top(at, top_id, max_depth - lineage.size)
+    }
+
+    invariant if @is_within_limits() {
+      lineage.size <= max_depth and @parents_end(at, max_depth - lineage.size)
+    }
+
+    invariant if lineage.last() is some(last) { last.parent_id == some(at) }
+
     entry = try @entries.get(at)
     lineage.push(entry)
     if entry.trashed_at is not none { return TrashPlace { lineage } }

@@ -5,17 +5,18 @@ part of tree
 
 // ## The limits
 
-// Finding an entry and following a shortcut both give an answer, in any tree that can be stored.
+// Finding an entry, live or trashed, and following a shortcut all give an answer, in any tree that
+// can be stored.
 pub fn walks_never_panic(tree: Excerpt, id: Int) {
   proved require tree.is_within_limits()
   claim never panics
 
-  _ = (tree.locate(id), tree.follow(id))
+  _ = (tree.locate(id), tree.locate_in_trash(id), tree.follow(id))
 }
 
 // ## The trash
 
-// The entry is the top of this trashed branch, or is beneath it.
+// The entry is this item, or a part of it.
 spec fn Excerpt.is_trashed_with(self, id: Int, top_id: Int) -> Bool {
   @reaches_top(id, top_id, max_depth)
 }
@@ -28,6 +29,20 @@ spec fn Excerpt.reaches_top(self, id: Int, top_id: Int, levels: Int) -> Bool {
   @reaches_top(parent_id, top_id, levels - 1)
 }
 
+// The entry is the one that's named, or is beneath it.
+spec fn Excerpt.goes_with(self, id: Int, named_id: Int) -> Bool {
+  @reaches(id, named_id, max_depth)
+}
+
+spec fn Excerpt.reaches(self, id: Int, named_id: Int, levels: Int) -> Bool {
+  if levels < 0 { return false }
+  entry = @entries.get(id) else return false
+  if id == named_id { return true }
+  if entry.trashed_at is not none { return false }
+  parent_id = entry.parent_id else return false
+  @reaches(parent_id, named_id, levels - 1)
+}
+
 spec fn stays_put(before: Excerpt, after: Excerpt, id: Int) -> Bool {
   before.entries.get(id) is some(was)
     and after.entries.get(id) is some(now)
@@ -36,18 +51,18 @@ spec fn stays_put(before: Excerpt, after: Excerpt, id: Int) -> Bool {
 }
 
 // Any change that the database allows. It may add entries, do anything to live ones, and restore or
-// purge the one trashed branch that it names.
+// purge the one item or part that it names.
 spec fn is_allowed(before: Excerpt, after: Excerpt, named_id: Int) -> Bool {
   every id: Int {
     if before.entries.has(id) {
-      stays_put(before, after, id) or before.is_live(id) or before.is_trashed_with(id, named_id)
+      stays_put(before, after, id) or before.is_live(id) or before.goes_with(id, named_id)
     }
   }
 }
 
-// Restoring a folder never revives something that was trashed separately before it. More than that,
-// what's in a trashed branch stays there and can't be found, through any number of changes, until
-// one of them names that very branch. Change n leads from trees[n] to trees[n + 1].
+// A restore or a purge takes nothing but the entry that it names, and what's beneath that. Anything
+// else in the trash stays in its item, under the same folders, and can't be found, through any
+// number of changes. Change n leads from trees[n] to trees[n + 1].
 pub proof fn only_its_own_restore_revives(
   trees: [Excerpt],
   named_ids: [Int],
@@ -56,9 +71,13 @@ pub proof fn only_its_own_restore_revives(
 ) {
   require trees.size == named_ids.size + 1
   require every n in 0..named_ids.size { is_allowed(trees[n], trees[n + 1], named_ids[n]) }
-  require trees[0].is_trashed_with(id, top_id) and not named_ids.has(top_id)
+  require trees[0].is_trashed_with(id, top_id)
+  require every named_id in named_ids { not trees[0].goes_with(id, named_id) }
   claim trees[named_ids.size].is_trashed_with(id, top_id)
   claim trees[named_ids.size].locate(id) is none
+  claim every folder_id: Int {
+    trees[named_ids.size].goes_with(id, folder_id) == trees[0].goes_with(id, folder_id)
+  }
 
   last = named_ids.size
   if last > 0 {
@@ -69,26 +88,44 @@ pub proof fn only_its_own_restore_revives(
   is_in_one_place(trees[last], id, top_id, top_id, max_depth, max_depth)
 }
 
-// A restore that joins just the top to a live folder brings back all that was trashed with it, if
-// that isn't then too deep.
+// The harm: restoring an item, or any part of it, revives something that was trashed separately.
+pub proof fn other_items_stay(
+  before: Excerpt,
+  after: Excerpt,
+  named_id: Int,
+  named_top_id: Int,
+  id: Int,
+  top_id: Int,
+) {
+  require is_allowed(before, after, named_id) and before.is_trashed_with(named_id, named_top_id)
+  require before.is_trashed_with(id, top_id) and top_id != named_top_id
+  claim after.is_trashed_with(id, top_id) and after.locate(id) is none
+
+  stays_in_its_item(before, id, top_id, named_id, named_top_id, max_depth)
+  other_branches_stay(before, after, named_id, id, top_id, max_depth)
+  is_in_one_place(after, id, top_id, top_id, max_depth, max_depth)
+}
+
+// A restore that joins just an item or a part to a live folder brings back all that's beneath it,
+// if that isn't then too deep.
 pub proof fn restore_revives_its_branch(
   before: Excerpt,
   after: Excerpt,
   id: Int,
-  top_id: Int,
+  named_id: Int,
   levels: Int,
-  top_depth: Int,
+  new_depth: Int,
 ) {
   require every other: Int {
-    if before.entries.has(other) and other != top_id { stays_put(before, after, other) }
+    if before.entries.has(other) and other != named_id { stays_put(before, after, other) }
   }
 
-  require before.reaches_top(id, top_id, levels) and after.reaches_root(top_id, top_depth)
-  require levels + top_depth <= max_depth
+  require before.reaches(id, named_id, levels) and after.reaches_root(named_id, new_depth)
+  require levels + new_depth <= max_depth
   claim after.is_live(id)
 
-  rejoins(before, after, id, top_id, levels, top_depth)
-  reaches_root_within(after, id, levels + top_depth, max_depth)
+  rejoins(before, after, id, named_id, levels, new_depth)
+  reaches_root_within(after, id, levels + new_depth, max_depth)
 }
 
 // What's in a trashed branch isn't live, and isn't in another.
@@ -109,6 +146,42 @@ proof fn is_in_one_place(
   }
 }
 
+// The way up from an entry meets nothing of another item.
+proof fn stays_in_its_item(
+  tree: Excerpt,
+  id: Int,
+  top_id: Int,
+  other_id: Int,
+  other_top_id: Int,
+  levels: Int,
+) {
+  require tree.reaches_top(id, top_id, levels)
+  require tree.is_trashed_with(other_id, other_top_id) and other_top_id != top_id
+  claim not tree.reaches(id, other_id, levels)
+
+  is_in_one_place(tree, id, top_id, other_top_id, levels, max_depth)
+  if tree.entries[id].trashed_at is none and tree.entries[id].parent_id is some(parent_id) {
+    stays_in_its_item(tree, parent_id, top_id, other_id, other_top_id, levels - 1)
+  }
+}
+
+// The way up ends at the item's top, so more levels find nothing new.
+proof fn ends_at_the_top(
+  tree: Excerpt,
+  id: Int,
+  top_id: Int,
+  named_id: Int,
+  levels: Int,
+  more: Int,
+) {
+  require tree.reaches_top(id, top_id, levels) and levels <= more
+  claim tree.reaches(id, named_id, more) == tree.reaches(id, named_id, levels)
+
+  if tree.entries[id].trashed_at is none and tree.entries[id].parent_id is some(parent_id) {
+    ends_at_the_top(tree, parent_id, top_id, named_id, levels - 1, more - 1)
+  }
+}
+
 proof fn other_branches_stay(
   before: Excerpt,
   after: Excerpt,
@@ -117,11 +190,15 @@ proof fn other_branches_stay(
   top_id: Int,
   levels: Int,
 ) {
-  require is_allowed(before, after, named_id) and named_id != top_id
-  require before.reaches_top(id, top_id, levels)
+  require is_allowed(before, after, named_id) and not before.reaches(id, named_id, levels)
+  require before.reaches_top(id, top_id, levels) and levels <= max_depth
   claim after.reaches_top(id, top_id, levels)
+  claim every folder_id: Int {
+    after.reaches(id, folder_id, levels) == before.reaches(id, folder_id, levels)
+  }
 
-  is_in_one_place(before, id, top_id, named_id, levels, max_depth)
+  is_in_one_place(before, id, top_id, top_id, levels, max_depth)
+  ends_at_the_top(before, id, top_id, named_id, levels, max_depth)
   if before.entries[id].trashed_at is none and before.entries[id].parent_id is some(parent_id) {
     other_branches_stay(before, after, named_id, parent_id, top_id, levels - 1)
   }
@@ -131,21 +208,21 @@ proof fn rejoins(
   before: Excerpt,
   after: Excerpt,
   id: Int,
-  top_id: Int,
+  named_id: Int,
   levels: Int,
-  top_depth: Int,
+  new_depth: Int,
 ) {
   require every other: Int {
-    if before.entries.has(other) and other != top_id { stays_put(before, after, other) }
+    if before.entries.has(other) and other != named_id { stays_put(before, after, other) }
   }
 
-  require before.reaches_top(id, top_id, levels) and after.reaches_root(top_id, top_depth)
-  claim after.reaches_root(id, levels + top_depth)
+  require before.reaches(id, named_id, levels) and after.reaches_root(named_id, new_depth)
+  claim after.reaches_root(id, levels + new_depth)
 
-  if id == top_id {
-    reaches_root_within(after, id, top_depth, levels + top_depth)
+  if id == named_id {
+    reaches_root_within(after, id, new_depth, levels + new_depth)
   } else if before.entries[id].parent_id is some(parent_id) {
-    rejoins(before, after, parent_id, top_id, levels - 1, top_depth)
+    rejoins(before, after, parent_id, named_id, levels - 1, new_depth)
   }
 }
 
