@@ -39,6 +39,7 @@ def widest_folder():
     # The trash counts toward the limit until it's purged.
     team.send(204, "POST", f"/entries/{twin}/trash")
     team.send(409, "POST", f"/entries/{file}/copy", {"name": "b"})
+    assert len(team.send(200, "GET", f"/trash/{twin}/children")["items"]) == 100
     team.send(204, "DELETE", f"/trash/{twin}")
     team.send(201, "POST", f"/entries/{file}/copy", {"name": "b"})
 
@@ -69,4 +70,30 @@ def most_scattered_shortcuts():
     assert after is None
 
 
-run(widest_folder, most_scattered_shortcuts)
+def fullest_trash():
+    """One item that's all folders with the longest names, in chains that reach the greatest depth."""
+    team, first, levels = Team("trash"), 3 * 10**12, MAX_DEPTH - 2
+    item = team.add("folders", team.root, "item")
+    part, chains = team.add("folders", item, "part"), (MAX_ENTRIES - 2) // levels
+    seed(team, f"""
+        insert into entry (id, team_id, parent_id, kind, name, name_key)
+        select {first} + n, {team.id},
+          case when n % {levels} = 0 then {part} else {first} + n - 1 end, 'folder', name, name
+        from generate_series(0, {chains * levels - 1}) n,
+          lateral (select lpad(case when n % {levels} = {levels - 1} then 'end' else n::text end, 255, 'x') as name) more""")
+    team.send(204, "POST", f"/entries/{item}/trash")
+
+    assert len(team.send(200, "GET", f"/trash/{part}/children")["items"]) == 100
+    assert len(team.search_trash("x" * 249)["items"]) == 100
+    assert [row["old_path"].count("/") for row in team.search_trash("end")["items"]] == [MAX_DEPTH] * 100
+    assert team.search_trash("y")["items"] == []
+
+    team.send(200, "POST", f"/trash/{part}/restore", {})
+    team.send(200, "POST", f"/trash/{item}/restore", {})
+    team.send(200, "POST", f"/entries/{part}/move", {"parent_id": item})
+    team.send(204, "POST", f"/entries/{item}/trash")
+    team.send(204, "DELETE", f"/trash/{part}")
+    assert team.send(200, "GET", f"/trash/{item}/children")["items"] == []
+
+
+run(widest_folder, most_scattered_shortcuts, fullest_trash)

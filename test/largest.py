@@ -25,6 +25,13 @@ def longest_paths():
     team.send(200, "POST", f"/trash/{file}/restore", {})
     assert team.usage(team.root) == 1
 
+    team.send(204, "POST", f"/entries/{team.resolve([name])['id']}/trash")
+    found = team.search_trash(name)["items"]
+    assert [row["old_path"] for row in found] == [f"/{name}" * (n + 1) for n in range(MAX_DEPTH)]
+    assert team.send(200, "GET", f"/trash/{parent}/children")["items"][-1] == found[-1]
+    assert team.send(200, "POST", f"/trash/{file}/restore", {})["path"] == f"/{name}"
+    assert team.send(200, "GET", "/trash")["items"][0]["bytes"] == 0
+
 
 def fullest_team():
     team = Team("full")
@@ -50,9 +57,23 @@ def fullest_team():
 
     team.send(204, "POST", f"/entries/{top}/trash")
     assert team.usage(team.root) == 0
+    look_in_full_trash(team, top, twin)
+    assert team.send(200, "POST", f"/trash/{twin}/restore", {})["usage"] == files
+    assert team.send(200, "POST", f"/trash/{top}/restore", {})["usage"] == files
+    team.send(200, "POST", f"/entries/{twin}/move", {"parent_id": top})
+    team.send(204, "POST", f"/entries/{top}/trash")
     assert team.send(200, "POST", f"/trash/{top}/restore", {})["usage"] == 2 * files
     team.send(204, "POST", f"/entries/{top}/trash")
     purge_amid_other_requests(team, top)
+
+
+def look_in_full_trash(team, top, twin):
+    assert team.send(200, "GET", f"/trash/{top}/children")["items"][-1]["id"] == twin
+    assert [row["id"] for row in team.search_trash("TWIN")["items"]] == [twin]
+
+    first = team.search_trash("a" * 255)
+    ids = [row["id"] for row in first["items"] + team.search_trash("a" * 255, first["next"])["items"]]
+    assert len(ids) == 200 and ids == sorted(set(ids))
 
 
 def purge_amid_other_requests(team, id):

@@ -43,6 +43,9 @@ class Team:
     def usage(self, id):
         return self.send(200, "GET", f"/entries/{id}")["usage"]
 
+    def search_trash(self, text, after=""):
+        return self.send(200, "GET", f"/trash/search?after={after}&name={urllib.parse.quote(text)}")
+
     def resolve(self, names):
         return self.send(200, "GET", "/resolve?path=" + urllib.parse.quote("/" + "/".join(names)))
 
