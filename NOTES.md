@@ -1,7 +1,11 @@
 # Notes
 
 ## Open questions about the spec
-None.
+1. The ticket lets a shortcut point at any target that a new one could have. But that could make a
+   loop, as by pointing `current` at `latest`, or push a chain that leads to it past 40. Either would
+   break rule 5, so both are refused, with 409 `too_many_hops`. Should a loop have a code of its own?
+2. Shortcuts in the trash count toward that 40, since they have to stay restorable (rule 7). So a
+   chain in the trash can block the change until it's purged, or restored and shortened. Is that wanted?
 
 ## Rules that must always hold
 An *item* is what `GET /trash` lists, and a *part* is any entry beneath an item's top. Whatever was
@@ -20,6 +24,10 @@ trashed separately is its own item, and never a part of another.
 7. Restoring or purging a part takes exactly that entry and what's beneath it. Everything else in the
    trash stays there, and can still be restored.
 8. The `bytes` shown for any item or part is exactly what restoring it now would bring back.
+9. Pointing a shortcut elsewhere changes its target and nothing else. No usage changes, and a refusal
+   changes nothing.
+10. Once that has succeeded, paths through the shortcut and the report of broken shortcuts go by the
+    new target.
 
 ## Other rules
 - Owners, admins and members are ranks in a team. An owner is the team's, and not a folder's.
@@ -48,10 +56,14 @@ trashed separately is its own item, and never a part of another.
 - When a part is restored or purged, the rest remains the same item, even as an empty folder. It keeps
   its place in the list, its `old_path`, `trashed_at` and `trashed_by`.
 - A shortcut points at an entry and not at a path, so it follows moves, and works again once
-  that entry is restored. Its target has to lead to a live folder when it's made, and can't be
-  changed.
+  that entry is restored. Its target has to lead to a live folder when it's given, even if it's the
+  one that the shortcut already has.
+- Any member may point any live shortcut, working or broken, at an older or a newer target. Shortcuts
+  that point at it follow it there, earlier copies of it don't, and its old target no longer matters.
+- The refusals for that come in order: 404 or `not_a_shortcut` for the shortcut, then those that a new
+  shortcut would get for the target, then `too_many_hops` for a loop or a chain of more than 40.
 - A shortcut stands for its folder as a `parent_id`, and in the routes for children, quota and usage.
-  Moving, copying or trashing one acts on the shortcut itself.
+  Moving, copying, trashing or pointing one elsewhere acts on the shortcut itself.
 - A copied shortcut whose target is inside the copied branch leads to the copy of that. A folder
   may be copied into itself. The root can't be moved, renamed, copied or trashed.
 - The usage report leaves out empty files and folders.
