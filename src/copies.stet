@@ -5,9 +5,8 @@ import ./tree { ByteCount }
 // The parts of an entry that a copy may have different, or that may change while it's being made.
 pub data Outline is Row { id: Int, parent_id: Int?, target_id: Int?, bytes: ByteCount }
 
-// Returns the copy of each original. Both lists are in order of id, and each new id is above all
-// the old ones, so a shortcut's id stays above its target's. A shortcut to something inside the
-// branch leads to the copy of that, and any other keeps its target.
+// Returns the copy of each original. A shortcut to something inside the branch leads to the copy of
+// that, whichever of the two is older, and any other keeps its target.
 pub fn of_branch(
   originals: [Outline],
   new_ids: [Int],

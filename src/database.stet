@@ -172,5 +172,14 @@ pub Migrations is db.Schema {
     db_rules.drop("usage_adds_up"),
     triggers.restoring_parts,
     triggers.purging_parts,
+    // A target may change, and be newer than its shortcut. The trigger keeps out loops instead.
+    triggers.changed_targets,
+    db_rules.on_update(
+      "id_team_and_kind_are_fixed",
+      "entry",
+      "new.id = old.id and new.team_id = old.team_id and new.kind = old.kind",
+    ),
+    db_rules.drop("identity_is_fixed"),
+    db.step("allow_newer_targets", "alter table entry drop constraint shortcuts_never_loop"),
   ]
 }

@@ -144,9 +144,8 @@ test "an entry stays what it is, and the root stays where it is" {
     changes: List<sql.Statement> = [
       "update entry set kind = 'file' where id = {folder}",
       "update entry set id = id + 100 where id = {shortcut}",
-      "update entry set target_id = {team.root} where id = {shortcut}",
     ]
-    for change in changes { expect is_refused_by("identity_is_fixed", change) }
+    for change in changes { expect is_refused_by("id_team_and_kind_are_fixed", change) }
 
     expect is_refused_by(
       "root_stays",
@@ -211,6 +210,53 @@ test "the database allows just as long a chain of shortcuts as the server can fo
     var last = team.root
     for hop in 1..=tree.max_hops { last = team.shortcut(team.root, "hop {hop}", last) }
     expect is_refused_by("at_most_40_hops", insertion(team.root, "shortcut", target_id: last))
+  })
+}
+
+fn pointing(id: Int, target_id: Int) -> sql.Statement {
+  "update entry set target_id = {target_id} where id = {id}"
+}
+
+test "only a live shortcut's target changes, and only to a folder or a shortcut of its team" {
+  with_team(team => {
+    (link, item) = (team.shortcut(team.root, "link", team.root), team.folder(team.root, "item"))
+    part = team.shortcut(item, "part", team.root)
+    (file, gone) = (team.file(team.root, "file", 0), team.folder(team.root, "gone"))
+    _ = (team.trash(item), team.trash(gone), team.delete("/trash/{gone}"))
+    for target in [file, gone, new_team(team.client).root] {
+      expect is_refused_by("target_is_a_folder_or_shortcut", pointing(link, target))
+    }
+
+    newer = team.folder(team.root, "newer")
+    expect is_refused_by("trash_is_sealed", pointing(part, newer))
+    execute_plainly(pointing(link, newer))
+    expect team.resolve("/link").int_at("id") == newer
+  })
+}
+
+test "shortcuts form no loop, by one change, by two in a statement or as they're added" {
+  with_team(team => {
+    (a, b) = (team.shortcut(team.root, "a", team.root), team.shortcut(team.root, "b", team.root))
+    last = team.chain(team.root, a, tree.max_hops - 1)
+    expect is_refused_by("shortcuts_never_loop", pointing(a, last))
+    expect is_refused_by(
+      "shortcuts_never_loop",
+      "update entry set target_id = {a + b} - id where id in ({a}, {b})",
+    )
+
+    // The new shortcut is its own target.
+    expect is_refused_by("at_most_40_hops", insertion(team.root, "shortcut", target_id: last + 1))
+  })
+}
+
+test "a changed target makes no chain too long, not even one that starts in the trash" {
+  with_team(team => {
+    (link, item) = (team.shortcut(team.root, "link", team.root), team.folder(team.root, "item"))
+    behind = each(0, 9)
+    _ = (team.chain(item, link, behind), team.trash(item))
+    fitting = team.chain(team.root, team.root, tree.max_hops - 1 - behind)
+    expect is_refused_by("at_most_40_hops", pointing(link, team.chain(team.root, fitting, 1)))
+    execute_plainly(pointing(link, fitting))
   })
 }
 
@@ -321,6 +367,26 @@ test "two folders can't go into each other, even by a writer that reads an old s
     expect refusal_in_race(moving(a, in_b), moving(b, in_a)).contains("never_inside_itself")
     expect team.path_of(in_a) == "/b/d/a/d"
     expect is_refused_by("never_inside_itself", moving(a, a))
+  })
+}
+
+test "two shortcuts can't point at each other, even by a writer that reads an old snapshot" {
+  with_team(team => {
+    (a, b) = (team.shortcut(team.root, "a", team.root), team.shortcut(team.root, "b", team.root))
+    expect refusal_in_race(pointing(a, b), pointing(b, a)).contains("shortcuts_never_loop")
+    expect team.resolve("/a").int_at("id") == team.root
+  })
+}
+
+test "a chain can't grow too long from both ends at once, even by a writer that reads an old snapshot" {
+  with_team(team => {
+    link = team.shortcut(team.root, "link", team.root)
+    growths: List<sql.Statement> = [
+      pointing(link, team.chain(team.root, team.root, tree.max_hops - 1)),
+      insertion(team.root, "shortcut", target_id: link),
+    ]
+    first = each(0, 1)
+    expect refusal_in_race(growths[first], growths[1 - first]).contains("at_most_40_hops")
   })
 }
 

@@ -151,6 +151,13 @@ pub fn Team.shortcut(self, parent_id: Int, name: Str, target_id: Int) -> Int {
   @add_shortcut(parent_id, name, target_id).int_at("id")
 }
 
+// Adds shortcuts to a folder, each pointing at the one before, and returns the last.
+pub fn Team.chain(self, parent_id: Int, target_id: Int, hops: Int) -> Int {
+  var last = target_id
+  for _ in 0..hops { last = @shortcut(parent_id, "to {last}", last) }
+  last
+}
+
 pub fn Team.resolve(self, path: Str) -> Reply { @get("/resolve?path={path.percent_encode()}") }
 
 pub fn Team.copy_to(self, id: Int, parent_id: Int) -> Reply {

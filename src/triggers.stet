@@ -8,8 +8,8 @@
 // scan.
 import server/db
 
-// A target never changes, so checking new rows is enough. Only the copy of a broken shortcut may
-// have a target that's gone, and nothing else may come to have that id.
+// This checks new rows, and `changed_targets` checks a target that changes. Only the copy of a
+// broken shortcut may have a target that's gone, and nothing else may come to have that id.
 pub const new_shortcuts = db.step(
   "check_new_shortcuts",
   """
@@ -296,5 +296,63 @@ pub const purging_parts = db.step(
       if cardinality(kept) > 0 then insert into usage_to_check (folder_ids) values (kept); end if;
       return null;
     end $$
+    """,
+)
+
+// A live shortcut may get another target. Any loop or longer chain that results passes through it,
+// so this walks both ways from there. Shortcuts in the trash count, since they may be restored.
+pub const changed_targets = db.step(
+  "check_changed_targets",
+  """
+    create function check_changed_target() returns trigger language plpgsql
+    set enable_seqscan = off set jit = off as $$
+    declare ahead bigint[];
+    begin
+      -- A lock alone wouldn't stop a transaction whose snapshot is older than another's change.
+      update team set name = name where id = new.team_id;
+
+      if live_depth(new.id) is null then perform refuse('trash_is_sealed'); end if;
+      if not coalesce(
+        (select team_id = new.team_id and kind <> 'file' from entry where id = new.target_id), false)
+      then perform refuse('target_is_a_folder_or_shortcut'); end if;
+
+      -- The target of each shortcut on the way, so there's one for each hop.
+      ahead := array(
+        with recursive chain (id, hops) as (
+          select new.target_id, 1
+          union all
+          select (select target_id from entry where entry.id = chain.id), hops + 1 from chain
+          where id is not null and hops <= 40)
+        select id from chain where id is not null);
+      if new.id = any(ahead) then perform refuse('shortcuts_never_loop'); end if;
+
+      if exists (
+        with recursive behind (id, hops) as (
+          select new.id, cardinality(ahead)
+          union all
+          select link.id, hops + 1 from behind,
+            lateral (select id from entry where target_id = behind.id offset 0) link
+          where hops <= 40)
+        select from behind where hops > 40)
+      then perform refuse('at_most_40_hops'); end if;
+
+      return null;
+    end $$;
+
+    create trigger check_changed_target after update on entry for each row
+      when (new.target_id is distinct from old.target_id)
+      execute function check_changed_target();
+
+    -- A new shortcut lengthens a chain too, so it has to stop such a transaction in the same way.
+    create function note_new_shortcuts() returns trigger language plpgsql
+    set enable_seqscan = off set jit = off as $$
+    begin
+      update team set name = name
+      where id = any(array(select distinct team_id from added where target_id is not null));
+      return null;
+    end $$;
+
+    create trigger note_new_shortcuts after insert on entry referencing new table as added
+      for each statement execute function note_new_shortcuts()
     """,
 )
