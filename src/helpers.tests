@@ -151,6 +151,10 @@ pub fn Team.shortcut(self, parent_id: Int, name: Str, target_id: Int) -> Int {
   @add_shortcut(parent_id, name, target_id).int_at("id")
 }
 
+pub fn Team.point(self, id: Int, target_id: Int) -> Reply {
+  @put("/entries/{id}/target", json.object().put("target_id", target_id).finish())
+}
+
 // Adds shortcuts to a folder, each pointing at the one before, and returns the last.
 pub fn Team.chain(self, parent_id: Int, target_id: Int, hops: Int) -> Int {
   var last = target_id

@@ -63,6 +63,7 @@ fn set_up_team(name: Str) -> Customer {
     if n == 1 { _ = owner.delete("/trash/{doomed}") }
   }
 
+  _ = owner.point(owner.shortcut(owner.root, "{name} link", owner.root), folder)
   _ = owner.get("/trash/search?name=part")
   Customer {
     people: [owner.client, admin.client, member.client],

@@ -64,7 +64,7 @@ fn explain_usage(owner: Owner, edit tx: Tx, id: Int, top: Top) -> Usage {
 
 // ## Which shortcuts lead nowhere
 
-// A restore can mend a shortcut whose dead end is trashed, and nothing can if it's purged.
+// A restore can mend a shortcut whose dead end is trashed. If it's purged, only a new target can.
 type Reason = trashed | purged
 
 // `dead_end_id` is the first entry on its way that isn't live, which may be another shortcut.

@@ -1,4 +1,4 @@
-// The routes that make shortcuts, and resolve paths through them.
+// The routes that make shortcuts, point them elsewhere, and resolve paths through them.
 import error
 import json { Json }
 import server/db { Tx }
@@ -12,22 +12,28 @@ import ./tree { max_depth, max_hops }
 
 pub fn add_routes(edit router: http.Router<Login>) {
   router.change("POST /teams/:team/shortcuts", add_shortcut)
+  router.change("PUT /teams/:team/entries/:id/target", set_target)
   router.query("GET /teams/:team/resolve", resolve)
 }
 
 data NewShortcut is Json { parent_id: Int, name: Name, target_id: Int }
 
-// A shortcut's target exists before it does, and never changes. So shortcuts can't form a loop, and
-// a chain of them never grows longer than it is here.
+// Nothing leads to a new shortcut, so it can't close a loop, and its own chain is the only new one.
 fn add_shortcut(member: Member, edit tx: Tx, new: NewShortcut) -> Created<View> {
   target = store.follow(edit tx, member, new.target_id)
   store.check_is_folder(target.place.entry())
-  if target.hops >= max_hops {
-    fail error.conflict("a chain may have at most {max_hops} shortcuts", code: "too_many_hops")
-  }
+  if target.hops >= max_hops { fail store.too_many_hops() }
 
   shortcut = NewEntry { kind: :shortcut, name: new.name, target_id: new.target_id }
   Created(View.of(store.add(edit tx, member, new.parent_id, shortcut)))
+}
+
+data NewTarget is Json { target_id: Int }
+
+fn set_target(member: Member, edit tx: Tx, id: Int, new: NewTarget) -> View {
+  shortcut = store.find(edit tx, member, id)
+  store.set_target(edit tx, member, shortcut, new.target_id)
+  entries.show(member, edit tx, id)
 }
 
 data Lookup is http.Query { path: Text }

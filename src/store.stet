@@ -8,7 +8,7 @@ import ./access { Admin, Member }
 import ./copies { Outline }
 import ./names { Name }
 import ./quotas
-import ./tree { Arrival, ByteCount, Entry, Excerpt, Kind, Place, TrashPlace, max_depth }
+import ./tree { Arrival, ByteCount, Entry, Excerpt, Kind, Place, TrashPlace, max_depth, max_hops }
 
 // ## Reading
 
@@ -139,6 +139,19 @@ fn count_levels(edit tx: Tx, member: Member, top_id: Int) -> Int {
   )
 }
 
+// The most hops that any other shortcut takes to reach this one. Those in the trash count, since a
+// restore has to be able to bring them back.
+fn count_hops_behind(edit tx: Tx, member: Member, shortcut_id: Int) -> Size {
+  row.required(tx.one<Int>("""
+    with recursive behind as (
+      select id, 0 as hops from {member.entries()} where id = {shortcut_id}
+      union all
+      select link.id, behind.hops + 1 from behind,
+        lateral (select id from {member.entries()} where entry.target_id = behind.id offset 0) link)
+    select coalesce(max(hops), 0) from behind
+    """))
+}
+
 // ## Checks
 
 pub fn check_is_folder(entry: Entry) {
@@ -159,6 +172,10 @@ fn check_depth(folder: Place, levels: Int) {
   if folder.depth() + levels > max_depth {
     fail error.conflict("a path may have at most {max_depth} names", code: "too_deep")
   }
+}
+
+pub fn too_many_hops() -> error.Error {
+  error.conflict("a chain may have at most {max_hops} shortcuts", code: "too_many_hops")
 }
 
 // ## Writing
@@ -231,6 +248,23 @@ pub fn resize(edit tx: Tx, member: Member, file: Place, size: ByteCount) {
   } else {
     shift_bytes(edit tx, member, old_size - size, file.lineage, [])
   }
+}
+
+pub fn set_target(edit tx: Tx, member: Member, shortcut: Place, target_id: Int) {
+  id = shortcut.id()
+  if shortcut.entry().kind is not :shortcut {
+    fail error.conflict("entry {id} isn't a shortcut", code: "not_a_shortcut")
+  }
+
+  _ = find_folder(edit tx, member, target_id)
+  hops_behind = count_hops_behind(edit tx, member, id)
+  match around(edit tx, member, [target_id]).fit_of_target(id, target_id, hops_behind) {
+    :fits => {}
+    :loops => fail error.conflict("shortcut {id} would lead back to itself", code: "too_many_hops")
+    :too_long => fail too_many_hops()
+  }
+
+  tx.must_change("update {member.editable_entries()} set target_id = {target_id} where id = {id}")
 }
 
 pub fn set_quota(edit tx: Tx, admin: Admin, folder: Place, quota: ByteCount?) {

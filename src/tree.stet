@@ -230,3 +230,18 @@ pub fn Excerpt.follow(self, id: Int) -> Lead {
 
   panic("no chain of shortcuts is longer than max_hops")
 }
+
+pub type Fit = fits | loops | too_long
+
+// Whether a shortcut can have this target. `hops_behind` is the most hops that any other shortcut
+// takes to reach it.
+pub fn Excerpt.fit_of_target(self, shortcut_id: Int, target_id: Int, hops_behind: Size) -> Fit {
+  var at = target_id
+  for _ in hops_behind..max_hops {
+    if at == shortcut_id { return :loops }
+    entry = @entries.get(at) else return :fits
+    at = entry.target_id else return :fits
+  }
+
+  :too_long
+}
