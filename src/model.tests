@@ -30,6 +30,7 @@ pub type Action =
   | add(parent: Int, name: Text, shape: Shape)
   | resize(file: Int, size: Int)
   | set_quota(folder: Int, quota: Int?)
+  | point(shortcut: Int, target: Int)
   | move(node: Int, to: Wish)
   | copy_to(node: Int, to: Wish)
   | trash(node: Int)
@@ -42,6 +43,7 @@ pub type Reason =
   | leads_nowhere
   | not_a_folder
   | not_a_file
+  | not_a_shortcut
   | is_root
   | inside_itself
   | name_taken
@@ -131,8 +133,16 @@ pub fn Model.folder_at(self, n: Int) -> Int? {
   }
 }
 
+// Shortcuts in the trash count, and purged ones don't. It gives up past the limit, as in a loop.
 fn Model.hops(self, n: Int) -> Int {
-  if @nodes[n].shape is :shortcut(target) { 1 + @hops(target) } else { 0 }
+  var at = n, count = 0
+  while count <= 40 and @nodes[at].state is not :purged {
+    :shortcut(target) = @nodes[at].shape else break
+    at = target
+    count += 1
+  }
+
+  count
 }
 
 fn Model.check_is_live(self, n: Int) {
@@ -214,6 +224,13 @@ pub fn Model.after(self, action: Action) -> Model {
       folder = @find_folder(node)
       if quota is some(most) and most < @usage(folder) { fail refused(:quota_below_usage) }
       next.nodes[folder].quota = quota
+    }
+    :point(shortcut, target) => {
+      @check_is_live(shortcut)
+      if @nodes[shortcut].shape is not :shortcut(_) { fail refused(:not_a_shortcut) }
+      _ = @find_folder(target)
+      next.nodes[shortcut].shape = :shortcut(target)
+      if next.all().any(n => next.hops(n) > 40) { fail refused(:too_many_hops) }
     }
     :move(node, to) => {
       @check_can_leave_its_place(node)

@@ -1,6 +1,8 @@
 // Pointing a shortcut somewhere else.
 import keys
+import tasks
 import server/scenarios
+import server/test_db
 import ./helpers {
   Team, all_rows, is_conflict, named, new_team, sign_up, test_keys, texts, with_team,
 }
@@ -136,6 +138,33 @@ test "what's put through the shortcut counts against the new target's quota" {
   })
 }
 
+// All that's stored of the teams and their trees, but for one shortcut's target.
+fn all_but_target_of(id: Int) -> Text {
+  entries = test_db.rows("""
+    select to_jsonb(entry) - case when id = {id} then 'target_id' else '' end from entry order by id
+    """)
+  "{test_db.rows("select * from team order by id")} {entries}"
+}
+
+test "nothing that's stored changes but the one target" {
+  with_years((Years { team, current, new_year, .. }) => {
+    _ = team.copy_to(current, team.root)
+    before = all_but_target_of(current)
+    expect team.point(current, new_year).status() == 200
+    expect all_but_target_of(current) == before
+  })
+}
+
+test "a retry under its key gets the first reply, and doesn't undo a later change" {
+  with_years((Years { team, current, new_year, .. }) => {
+    keyed = Team { ..team, client: team.client.with_header("idempotency-key", "k") }
+    first = keyed.point(current, new_year)
+    expect first.status() == 200 and team.point(current, team.root).status() == 200
+    expect keyed.point(current, new_year).body == first.body
+    expect team.end_of("/current") == "/"
+  })
+}
+
 test "a shortcut can't be made to lead back to itself" {
   with_years((Years { team, old_year, current, latest, .. }) => {
     newest = team.shortcut(team.root, "newest", latest)
@@ -180,5 +209,34 @@ test "a chain that's partly in the trash counts until it's purged, so it can alw
 
     _ = (team.trash(item), team.delete("/trash/{item}"))
     expect team.point(link, one_hop).status() == 200
+  })
+}
+
+test "of three members who would close a loop together, the last is refused" {
+  with_team(team => {
+    members = [team, team.joined_by("bo", "member"), team.joined_by("cy", "member")]
+    links = ["a", "b", "c"].map(name => team.shortcut(team.root, name, team.root))
+    replies = simulate(
+      only: [],
+      () => tasks.map_index(3, i => members[i].point(links[i], links[(i + 1) % 3])),
+    )
+    expect replies.count(reply => reply.status() == 200) == 2
+    expect replies.any(reply => is_conflict(reply, "too_many_hops"))
+    for path in ["/a", "/b", "/c"] { expect team.end_of(path) == "/" }
+  })
+}
+
+test "two members can't make a chain too long from both ends at once" {
+  with_team(team => {
+    (bo, link) = (team.joined_by("bo", "member"), team.shortcut(team.root, "link", team.root))
+    longest = team.chain(team.root, team.root, 39)
+    replies = simulate(only: [], () => tasks.map_index(2, i => if i == 0 {
+      team.point(link, longest)
+    } else {
+      bo.add_shortcut(team.root, "start", link)
+    }))
+
+    expect replies.count(reply => reply.status() is 200 | 201) == 1
+    expect replies.any(reply => is_conflict(reply, "too_many_hops"))
   })
 }

@@ -34,7 +34,7 @@ fn random_action(edit rng: random.Rng, model: Model, first: Int) -> Action {
     name: if rng.below(3) == 0 { name } else { none },
   }
 
-  match rng.below(26) {
+  match rng.below(30) {
     0..=2 => :add(folder, name, :folder)
     3..=5 => :add(folder, name, :file(rng.below(6)))
     6 => :add(folder, name, :shortcut(node))
@@ -50,6 +50,9 @@ fn random_action(edit rng: random.Rng, model: Model, first: Int) -> Action {
     20 => :restore(part, Wish { parent: none, name: none })
     21 => :restore(part, to)
     22 if rng.below(2) == 0 => :purge(part)
+    23 | 24 => :point(link, folder)
+    25 => :point(link, node)
+    26 => :point(link, pick(edit rng, model, first, n => model.nodes[n].shape is :shortcut(_)))
     else => :move(node, to)
   }
 }
@@ -69,6 +72,7 @@ fn send(team: Team, ids: Map<Int, Int>, action: Action) -> Reply {
     :resize(file, size) => team.resize(ids[file], size)
     :set_quota(folder, some(quota)) => team.set_quota(ids[folder], quota)
     :set_quota(folder, none) => team.delete("/entries/{ids[folder]}/quota")
+    :point(shortcut, target) => team.point(ids[shortcut], ids[target])
     :move(node, to) => team.post("/entries/{ids[node]}/move", body_of(to, ids))
     :copy_to(node, to) => team.post("/entries/{ids[node]}/copy", body_of(to, ids))
     :trash(node) => team.trash(ids[node])
@@ -247,7 +251,7 @@ fn expect_same_resolution(team: Team, model: Model, ids: Map<Int, Int>, names: [
 fn node_in_reply(model: Model, action: Action) -> Int? {
   match action {
     :add(_, _, _) | :copy_to(_, _) => model.nodes.size
-    :resize(node, _) | :move(node, _) | :restore(node, _) => node
+    :resize(node, _) | :point(node, _) | :move(node, _) | :restore(node, _) => node
     :set_quota(node, _) => model.folder_at(node)
     :trash(_) | :purge(_) => none
   }
@@ -301,7 +305,7 @@ test "the server agrees with a plain model, and a refusal changes nothing" {
   seed = each(0..8)
   with_team(team => {
     var run = Run(team, seed)
-    for _ in 0..150 { _ = run.random_step() }
+    for _ in 0..175 { _ = run.random_step() }
   })
 }
 
@@ -332,7 +336,35 @@ test "it also agrees at the bottom of the deepest tree, and the end of the longe
 
     expect run.step(:add(0, "a", :shortcut(link))) == [:too_many_hops]
     var reasons = List<Reason>()
-    for _ in 0..120 { reasons.append(run.random_step()) }
+    for _ in 0..140 { reasons.append(run.random_step()) }
     expect reasons.has(:too_deep)
+  })
+}
+
+test "it also agrees as long chains are joined, split, trashed and restored" {
+  set_time_limit(5m)
+  seed = each(0..2)
+  with_team(team => {
+    var run = Run(team, seed)
+    for _ in 0..3 {
+      var link = 0
+      for _ in 0..25 { link = run.grow(0, :shortcut(link)) }
+    }
+
+    var reasons = List<Reason>()
+    for _ in 0..100 {
+      model = run.model
+      link = pick(edit run.rng, model, 0, n => model.is_live(n))
+      target = pick(edit run.rng, model, 0, n => model.folder_at(n) is not none)
+      trashed = pick(edit run.rng, model, 0, n => model.is_item(n))
+      reasons.append(run.step(match run.rng.below(12) {
+        0 => :trash(link)
+        1 => :restore(trashed, Wish { parent: none, name: none })
+        2 => :purge(trashed)
+        else => :point(link, target)
+      }))
+    }
+
+    expect reasons.has(:too_many_hops)
   })
 }

@@ -72,6 +72,16 @@ test "a team from the first release keeps its ids, and works beside new entries"
   })
 }
 
+test "a shortcut from the first release can be mended, with an old target or a new one" {
+  with_old_team([old_team], team => {
+    expect team.point(5, 2).status() == 200
+    expect team.resolve("/art/broken/a").int_at("id") == 3
+    expect team.point(5, team.folder(2, "new")).status() == 200
+    _ = team.copy_to(2, team.root)
+    expect team.resolve("/art (2)/broken").text_at("path") == "/art (2)/new"
+  })
+}
+
 const old_trash: Sql = """
   with emptied as (update entry set bytes = 0 where id = 1)
   update entry

@@ -140,8 +140,10 @@ test "no kind of change to a tree takes a lock that teams share" {
       start = Clock.now()
       folder = team.folder(team.root, "folder")
       file = team.file(team.root, "file", 1)
+      link = team.add_shortcut(folder, "link", folder)
       replies = [
-        team.add_shortcut(folder, "link", folder),
+        link,
+        team.point(link.int_at("id"), team.root),
         team.resize(file, 2),
         team.set_quota(folder, 9),
         team.move(file, folder),
