@@ -96,4 +96,21 @@ def fullest_trash():
     assert team.send(200, "GET", f"/trash/{item}/children")["items"] == []
 
 
-run(widest_folder, most_scattered_shortcuts, fullest_trash)
+def most_followed_shortcut():
+    """Nearly the whole team points at one shortcut, and the statistics show no other target."""
+    team, first = Team("followed"), 4 * 10**12
+    hub = team.add("shortcuts", team.root, "hub", target_id=team.root)
+    folder = team.add("folders", team.root, "folder")
+    seed(team, f"""
+        insert into entry (id, team_id, parent_id, kind, name, name_key, target_id)
+        select {first} + n, {team.id}, {folder}, 'shortcut', n, n, {hub}
+        from generate_series(1, {MAX_ENTRIES - 2}) n""")
+    execute("analyze entry")
+
+    team.point(200, hub, folder)
+    assert team.resolve(["folder", "1"])["id"] == folder
+    assert team.point(409, hub, first + 1)["code"] == "too_many_hops"
+    team.point(200, first + 2, first + 1)
+
+
+run(most_followed_shortcut, widest_folder, most_scattered_shortcuts, fullest_trash)

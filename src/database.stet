@@ -181,5 +181,16 @@ pub Migrations is db.Schema {
     ),
     db_rules.drop("identity_is_fixed"),
     db.step("allow_newer_targets", "alter table entry drop constraint shortcuts_never_loop"),
+    // Like expect_small_folders, for the walk back from a target that most shortcuts share. It only
+    // takes effect when statistics are gathered, so that's done now if there are any shortcuts.
+    db.step(
+      "expect_many_targets",
+      """
+        alter table entry alter target_id set (n_distinct = -0.1);
+        do $$ begin
+          if exists (select from entry where target_id is not null) then analyze entry (target_id); end if;
+        end $$
+        """,
+    ),
   ]
 }

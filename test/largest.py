@@ -17,9 +17,10 @@ def longest_paths():
     target = parent
     for hop in range(1, MAX_HOPS):
         target = team.add("shortcuts", parent, f"hop {hop}", target_id=target)
-    for folder in [team.root, parent]:
-        team.add("shortcuts", folder, "far", target_id=target)
+    far = [team.add("shortcuts", folder, "far", target_id=target) for folder in [team.root, parent]]
     assert team.resolve(["far"] * MAX_DEPTH)["id"] == parent
+    assert team.point(409, far[1], far[0])["code"] == "too_many_hops"
+    assert team.point(200, far[1], target)["path"] == f"/{name}" * (MAX_DEPTH - 1) + "/far"
 
     team.send(204, "POST", f"/entries/{file}/trash")
     team.send(200, "POST", f"/trash/{file}/restore", {})
@@ -67,6 +68,23 @@ def fullest_team():
     purge_amid_other_requests(team, top)
 
 
+def busiest_shortcut():
+    team = Team("busy")
+    top, hub = team.add("folders", team.root, "top"), team.add("shortcuts", team.root, "hub", target_id=team.root)
+
+    # These 48 entries become 196,608, and all but the folders lead to the hub.
+    target = hub
+    for n in range(47):
+        target = team.add("shortcuts", top, f"link {n}", target_id=target if n < MAX_HOPS - 1 else hub)
+    for _ in range(12):
+        team.send(201, "POST", f"/entries/{top}/copy", {"parent_id": top})
+
+    one_hop = team.add("shortcuts", team.root, "one hop", target_id=top)
+    assert team.point(409, hub, one_hop)["code"] == "too_many_hops"
+    team.point(200, hub, top)
+    assert team.resolve(["top", "top", f"link {MAX_HOPS - 2}"])["id"] == top
+
+
 def look_in_full_trash(team, top, twin):
     assert team.send(200, "GET", f"/trash/{top}/children")["items"][-1]["id"] == twin
     assert [row["id"] for row in team.search_trash("TWIN")["items"]] == [twin]
@@ -94,4 +112,4 @@ def purge_amid_other_requests(team, id):
     assert team.usage(team.root) == added
 
 
-run(longest_paths, fullest_team)
+run(longest_paths, fullest_team, busiest_shortcut)

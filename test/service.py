@@ -40,6 +40,9 @@ class Team:
         assert status == 201 or (status, reply.get("code")) == (503, "team_busy"), (status, reply)
         return status == 201
 
+    def point(self, expected, id, target_id):
+        return self.send(expected, "PUT", f"/entries/{id}/target", {"target_id": target_id})
+
     def usage(self, id):
         return self.send(200, "GET", f"/entries/{id}")["usage"]
 
