@@ -231,13 +231,27 @@ pub fn Excerpt.follow(self, id: Int) -> Lead {
   panic("no chain of shortcuts is longer than max_hops")
 }
 
+// The way from an entry ends within so many hops, and the shortcut isn't on it.
+spec fn Excerpt.ends_without(self, id: Int, shortcut_id: Int, hops: Int) -> Bool {
+  if hops < 0 or id == shortcut_id { return false }
+  entry = @entries.get(id) else return true
+  target_id = entry.target_id else return true
+  @ends_without(target_id, shortcut_id, hops - 1)
+}
+
 pub type Fit = fits | loops | too_long
 
 // Whether a shortcut can have this target. `hops_behind` is the most hops that any other shortcut
 // takes to reach it.
 pub fn Excerpt.fit_of_target(self, shortcut_id: Int, target_id: Int, hops_behind: Size) -> Fit {
+  claim terminates
+  claim (result is :fits) == @ends_without(target_id, shortcut_id, max_hops - hops_behind - 1)
+
   var at = target_id
-  for _ in hops_behind..max_hops {
+  for hops in hops_behind..max_hops {
+    invariant @ends_without(target_id, shortcut_id, max_hops - hops_behind - 1)
+      == @ends_without(at, shortcut_id, max_hops - hops - 1)
+
     if at == shortcut_id { return :loops }
     entry = @entries.get(at) else return :fits
     at = entry.target_id else return :fits

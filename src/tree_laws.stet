@@ -14,6 +14,99 @@ pub fn walks_never_panic(tree: Excerpt, id: Int) {
   _ = (tree.locate(id), tree.locate_in_trash(id), tree.follow(id))
 }
 
+// ## A new target
+
+// The entry that's reached after so many shortcuts, whether they're live or in the trash.
+spec fn Excerpt.along_chain(self, id: Int, hops: Int) -> Int? {
+  if hops <= 0 { return id }
+  before = @along_chain(id, hops - 1) else return none
+  entry = @entries.get(before) else return none
+  entry.target_id
+}
+
+// If the entry leads to the shortcut at all, that takes no more than so many hops.
+spec fn Excerpt.is_at_most_behind(self, id: Int, shortcut_id: Int, most: Int) -> Bool {
+  every hops in 0..=max_hops {
+    if @along_chain(id, hops) == some(shortcut_id) { hops <= most }
+  }
+}
+
+// The shortcut has this target afterward, and every other entry is as it was.
+spec fn is_pointed(before: Excerpt, after: Excerpt, shortcut_id: Int, target_id: Int) -> Bool {
+  after.entries.get(shortcut_id) is some(shortcut)
+    and shortcut.target_id == some(target_id)
+    and every id: Int {
+      if id != shortcut_id { after.entries.get(id) == before.entries.get(id) }
+    }
+}
+
+// The harm: a new target is accepted, and then some shortcut, live or trashed, is in a loop or at
+// the start of too long a chain.
+pub proof fn accepted_target_keeps_chains_short(
+  before: Excerpt,
+  after: Excerpt,
+  shortcut_id: Int,
+  target_id: Int,
+  hops_behind: Size,
+  id: Int,
+) {
+  require before.is_within_limits() and is_pointed(before, after, shortcut_id, target_id)
+  require before.is_at_most_behind(id, shortcut_id, hops_behind)
+  claim if before.fit_of_target(shortcut_id, target_id, hops_behind) is :fits {
+    after.targets_end(id, max_hops)
+  }
+
+  if before.ends_without(target_id, shortcut_id, max_hops - hops_behind - 1) {
+    way_behind_ends(before, after, shortcut_id, target_id, hops_behind, id, 0, id)
+  }
+}
+
+// A way that doesn't pass the shortcut is as it was.
+proof fn way_ahead_stays(
+  before: Excerpt,
+  after: Excerpt,
+  shortcut_id: Int,
+  target_id: Int,
+  id: Int,
+  hops: Int,
+  more: Int,
+) {
+  require is_pointed(before, after, shortcut_id, target_id)
+  require before.ends_without(id, shortcut_id, hops) and hops <= more
+  claim after.targets_end(id, more)
+
+  if before.entries.get(id) is some(entry) and entry.target_id is some(next_id) {
+    way_ahead_stays(before, after, shortcut_id, target_id, next_id, hops - 1, more - 1)
+  }
+}
+
+// Any way ends as it did, or reaches the shortcut with enough hops left for what's now ahead of it.
+proof fn way_behind_ends(
+  before: Excerpt,
+  after: Excerpt,
+  shortcut_id: Int,
+  target_id: Int,
+  hops_behind: Int,
+  start_id: Int,
+  done: Int,
+  id: Int,
+) {
+  require is_pointed(before, after, shortcut_id, target_id)
+  require before.ends_without(target_id, shortcut_id, max_hops - hops_behind - 1)
+  require before.is_at_most_behind(start_id, shortcut_id, hops_behind)
+  require 0 <= done <= max_hops and before.along_chain(start_id, done) == some(id)
+  require before.targets_end(id, max_hops - done)
+  claim after.targets_end(id, max_hops - done)
+  decreases max_hops - done
+
+  if id == shortcut_id {
+    (ahead, left) = (max_hops - hops_behind - 1, max_hops - done - 1)
+    way_ahead_stays(before, after, shortcut_id, target_id, target_id, ahead, left)
+  } else if before.entries.get(id) is some(entry) and entry.target_id is some(next_id) {
+    way_behind_ends(before, after, shortcut_id, target_id, hops_behind, start_id, done + 1, next_id)
+  }
+}
+
 // ## The trash
 
 // The entry is this item, or a part of it.
