@@ -49,3 +49,55 @@ All of it was on the built server, with Postgres 15 on four cores.
 - **Should a chain in the trash block a new target?** This is question 2 in NOTES.md. The refusal says only
   "a chain may have at most 40 shortcuts". It doesn't name the chain, and no report shows it, so a member
   can't tell what to restore or have purged.
+
+## 2027-01-07, second review, at a63c747
+I looked where the review above didn't. I found no lost data, panic, wrong usage or way into another team.
+I found one more case of slowness, and one small wrong answer. I didn't try that review's three bugs again.
+
+### What I tried
+All of it was on the running server, with Postgres 15 on four cores.
+- Upgrading from the first release (681ebf9) after 3,600 random requests, and then `pg_dump` and `pg_restore`.
+  Each kept the trees, the trash and both reports the same, and later changes worked.
+- Cutting the database's connections again and again during 1,500 copies that were retried under keys. Each
+  was made once. Also a commit that outlasts its request, a copy of the server that freezes during a large
+  copy, eight large copies at once, and `SQL_POOL` from 1 to 3.
+- Removing a member who has 900 requests open, hanging up on slow reports, sending a running copy's key
+  to `POST /teams` 40 times, and repeats after a change of role or token.
+- The other cases and spellings of 4,499 letters, invisible characters, numbering odd names, odd team names
+  and ids, and paging through 600 items that eight callers trashed.
+- A path through 100 chains of 39 shortcuts that are each 100 levels down, a page of broken shortcuts through
+  3,900 trashed ones, 190,000 numbered names that aren't ASCII, and fast growth from a tiny database.
+
+### Bugs, worst first
+1. **Adding a file gets slower with every file that its folder already has, so a large import takes hours.**
+   - Input: a folder that directly holds 150,000 files, which I put there by SQL as slow/worst_shapes.py does,
+     with fresh statistics. Add 1,000 more by `POST /files`, one after another, each of size 1.
+   - Right answer: about 8 s, which is what 1,000 took in an empty folder of the same team. The team is
+     within its limits, nothing limits a folder's width, and README.md doesn't warn of this.
+   - What it did: it took 318 s. One add took 23 ms beside 10,000 files, and 113 ms beside 50,000. At those
+     rates, filling a folder with 50,000 would take about 50 minutes, and with 150,000 about 7 hours.
+   - Trashing a file there took 0.28 s, and adding or resizing one in a small subfolder 0.16 s.
+2. **A search of the trash ignores some accents.** This is minor, since those accents are rare.
+   - Input: trash three files named `q`, one accent and `.txt`. The accents are U+0301 (acute), U+1DC4
+     (macron-acute) and U+1DC7 (acute-macron). Then `GET /trash/search?name=q`.
+   - Right answer: nothing. NOTES.md says that accents count, and "`q` doesn't find a `q` that has one".
+   - What it did: it left out the first, and listed the other two. U+1AB0 and U+20D7 are ignored too.
+
+### For the owner to decide
+- **Should anyone be able to leave a stranger stuck with a team?** Two rules in NOTES.md meet here. Ann
+  started a team, made Bob an owner without asking him, and left. Bob's try to leave got 409 "a team has to
+  keep an owner". No route deletes a team, and the operator got 404. So it stays in his `GET /teams`, under
+  a name that Ann chose, unless he does the same to someone else. Each account can create 100 teams.
+- **Should an owner be able to see what uses up the 200,000 entries?** Under a root quota of 100 bytes, a
+  plain member made 200,000 empty folders and trashed them, in 24 requests and 12 s. The owner's next add got
+  `too_many_entries`. Yet the usage report showed an empty team with room for 100, and the trash one item
+  of 0 bytes. No reply gives a count of entries, so among many items an admin can't tell which to purge.
+- **Should anything bound the bytes in the trash?** README.md says that the root's quota "bounds a whole team",
+  and NOTES.md that the trash counts toward no quota. Under a root quota of 100, a plain member added and
+  trashed 50 files of 100 bytes. All 5,000 bytes stayed in the trash, where only an admin can purge them.
+- **Should Turkish names follow the rule about case?** `IŞIK` and `Işık` can share a folder, and so can `İzmir`
+  and `izmir`. A search of the trash for the second of each pair doesn't find the first. That's Unicode's
+  default, but NOTES.md gives no exception. Of the letters that I tried, only the Turkish i's differ.
+- **Should a name be allowed to have invisible characters?** A folder named `current` and a zero-width space
+  (U+200B) was accepted beside `current`, and so was one named just U+200B. So was a name with U+202E, which
+  reverses the text after it. A member could use those to pass one entry off as another.
