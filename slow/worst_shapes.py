@@ -1,14 +1,10 @@
 #!/usr/bin/env python3
 """Runs the built server on full teams of the shapes that cost it most. It takes over a minute, and
 needs psql, with PROGRAM, PORT and DATABASE_URL set as for the scripts in test/."""
-import os, subprocess, sys
+import os, sys
 
 sys.path.insert(0, os.path.join(os.path.dirname(os.path.abspath(__file__)), "..", "test"))
-from service import MAX_DEPTH, MAX_ENTRIES, Team, run
-
-
-def execute(script):
-    subprocess.run(["psql", "-q", os.environ["DATABASE_URL"], "-c", script], check=True, timeout=180)
+from service import MAX_DEPTH, MAX_ENTRIES, Team, execute, run
 
 
 def seed(team, statements):

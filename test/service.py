@@ -1,5 +1,5 @@
 """Starts the built server for a script, and calls it. Prints how long each slow request takes."""
-import http.client, json, os, subprocess, time, urllib.parse
+import copy, http.client, json, os, subprocess, time, urllib.parse
 
 OPERATOR_TOKEN = "the-operator-token-for-this-script"
 MAX_ENTRIES, MAX_DEPTH, MAX_HOPS = 200_000, 100, 40
@@ -13,6 +13,20 @@ def call(token, method, path, body=None):
     text = response.read()
     connection.close()
     return response.status, json.loads(text) if text else None
+
+
+def execute(script):
+    """Sends SQL to the server's database, and returns what it prints."""
+    command = ["psql", "-qAt", os.environ["DATABASE_URL"], "-c", script]
+    return subprocess.run(command, check=True, timeout=180, stdout=subprocess.PIPE, text=True).stdout
+
+
+def within(seconds, action):
+    start = time.monotonic()
+    result = action()
+    taken = time.monotonic() - start
+    assert taken < seconds, f"it took {taken:.1f} s, and not under {seconds:.1f}"
+    return result
 
 
 class Team:
@@ -32,6 +46,22 @@ class Team:
 
     def add(self, kind, parent_id, name, **more):
         return self.send(201, "POST", f"/{kind}", {"parent_id": parent_id, "name": name, **more})["id"]
+
+    def double(self, id, times):
+        """Copies a folder into itself, so many times over."""
+        for _ in range(times):
+            self.send(201, "POST", f"/entries/{id}/copy", {"parent_id": id})
+
+    def purge(self, id):
+        self.send(204, "POST", f"/entries/{id}/trash")
+        self.send(204, "DELETE", f"/trash/{id}")
+
+    def joined_by(self, name):
+        """Adds a new account to the team, and returns its view."""
+        member = copy.copy(self)
+        member.token = call(OPERATOR_TOKEN, "POST", "/accounts", {"name": name})[1]["token"]
+        self.send(204, "PUT", f"/members/{name}", {"role": "member"})
+        return member
 
     def add_unless_busy(self, name):
         """Adds a file of one byte to the root, and says whether it did before its time ran out."""
