@@ -1,0 +1,99 @@
+#!/usr/bin/env python3
+"""What a request's cost may not depend on. The cost is how many pages Postgres reads, which unlike
+the time is the same on a busy machine."""
+from service import Team, execute, run
+
+
+def pages_so_far():
+    # A connection hands in its counts as it closes. The server then opens another.
+    while execute("""
+        select pg_terminate_backend(pid) from pg_stat_activity
+        where datname = current_database() and usename = current_user and pid <> pg_backend_pid()"""):
+        pass
+    return int(execute("""
+        select sum(heap_blks_read + heap_blks_hit + coalesce(idx_blks_read + idx_blks_hit, 0))
+        from pg_statio_user_tables"""))
+
+
+class Meter:
+    """Sends a team's requests, and keeps the cost of each."""
+
+    def __init__(self, team):
+        self.team, self.costs, self.total = team, {}, pages_so_far()
+
+    def send(self, what, *request):
+        reply, before = self.team.send(*request), self.total
+        self.total = pages_so_far()
+        self.costs[what] = self.total - before
+        return reply
+
+
+def expect_about_the_same(usual, costs, when):
+    worse = {what: (usual[what], cost) for what, cost in costs.items() if cost > 3 * usual[what]}
+    assert not worse, f"{when}, these read far more pages than usual: {worse}"
+
+
+def branch(team, name_size, doublings):
+    top = team.add("folders", team.root, "top")
+    for letter in "abcd":
+        team.add("files", top, letter * name_size, size=1)
+    team.add("shortcuts", top, "link", target_id=top)
+    team.double(top, doublings)
+    return top
+
+
+def costs_of_every_route(team, name_size, has_fresh_statistics=False):
+    """Works on a new branch of 3,072 entries, and leaves none of them behind."""
+    top, in_root = branch(team, name_size, 9), {"parent_id": team.root}
+    if has_fresh_statistics:
+        execute("analyze entry")
+
+    meter = Meter(team)
+    send = meter.send
+    twin = send("copy", 201, "POST", f"/entries/{top}/copy", {})["id"]
+    folder = send("folder", 201, "POST", "/folders", {**in_root, "name": "folder"})["id"]
+    file = send("file", 201, "POST", "/files", {"parent_id": top, "name": "file", "size": 1})["id"]
+    link = send("shortcut", 201, "POST", "/shortcuts", {**in_root, "name": "go", "target_id": twin})["id"]
+    send("point", 200, "PUT", f"/entries/{link}/target", {"target_id": top})
+    send("resize", 200, "PUT", f"/entries/{file}/size", {"size": 2})
+    send("quota", 200, "PUT", f"/entries/{top}/quota", {"quota": 9999})
+    send("move", 200, "POST", f"/entries/{twin}/move", {"parent_id": folder})
+    send("show", 200, "GET", f"/entries/{file}")
+    send("children", 200, "GET", f"/entries/{top}/children")
+    send("resolve", 200, "GET", "/resolve?path=/go/top/link")
+    send("usage", 200, "GET", f"/entries/{team.root}/usage")
+    send("trash", 204, "POST", f"/entries/{top}/trash")
+    send("broken shortcuts", 200, "GET", "/broken-shortcuts")
+    send("items", 200, "GET", "/trash")
+    send("parts", 200, "GET", f"/trash/{top}/children")
+    send("search", 200, "GET", "/trash/search?name=a")
+    send("restore", 200, "POST", f"/trash/{file}/restore", {"parent_id": folder})
+    send("purge", 204, "DELETE", f"/trash/{top}")
+    for id in [folder, link]:
+        team.purge(id)
+    return meter.costs
+
+
+def what_was_purged():
+    """After a purge, Postgres's statistics say that the table is nearly empty. Which plan then looks
+    best depends on what's left, on whether that lets the table shrink, and on each index's size."""
+    execute("alter table entry set (autovacuum_enabled = off)")
+    team = Team("purged")
+    usual = costs_of_every_route(team, 34, has_fresh_statistics=True)
+
+    for name_size, files_left, upkeep in [
+        (255, 0, "vacuum analyze"),
+        (1, 0, "analyze"),
+        (34, 8, "vacuum analyze"),
+        (255, 100, "vacuum analyze"),
+    ]:
+        doomed = branch(team, name_size, 11)
+        for n in range(files_left):
+            team.add("files", team.root, f"{n} of {files_left}", size=0)
+        team.purge(doomed)
+        execute(f"{upkeep} entry")
+        when = f"after a purge of names of {name_size} bytes, beside {files_left} files, and {upkeep}"
+        expect_about_the_same(usual, costs_of_every_route(team, name_size), when)
+
+
+run(what_was_purged)
