@@ -48,10 +48,20 @@ fn find_login(hash: [u8; 32]) -> auth.LookupResult<Login> {
 
 fn account_of(login: Login) -> Text { login.account }
 
-// A request can wait long after it has signed in, and its token can be replaced meanwhile.
-fn check_token_is_current(user: SignedIn<Login>, edit tx: Tx) {
-  current =
-    tx.one<Text>("select name from {own_account(user)} where token_hash = {user.id.token_hash}")
+// Comes before any statement on entries, and does two jobs in one round trip.
+// - A request can wait long after it has signed in, and its token can be replaced meanwhile.
+// - A team can grow or shrink far faster than Postgres gathers statistics. After a purge it may
+//   expect a few rows, and read the whole table, or its smallest index, to find each one. For the
+//   rest of the transaction, with its triggers and foreign keys, these settings have it use the
+//   index that reads the fewest rows, however many pages that has. database.stet sees to ties.
+fn begin_as(user: SignedIn<Login>, edit tx: Tx) {
+  current = tx.one<Int>("""
+    select (
+      select count(set_config(setting, '0', true)) from unnest(array[
+        'enable_seqscan', 'enable_bitmapscan', 'jit',
+        'seq_page_cost', 'random_page_cost', 'cpu_operator_cost']) as setting)
+    from {own_account(user)} where token_hash = {user.id.token_hash}
+    """)
   if current is none { fail error.new(401, "that token has been replaced") }
 }
 
@@ -94,7 +104,7 @@ fn admit_at_least(least: Role, by: SignedIn<Login>, given: InTeam, edit tx: Tx) 
   }
 
   (team, membership) = find_membership(by, given, edit tx)
-  check_token_is_current(by, edit tx)
+  begin_as(by, edit tx)
   if Int(membership.role) < Int(least) { fail error.forbidden("this takes the role {least}") }
   Member { team, role: membership.role, account: by.id.account }
 }
@@ -179,7 +189,7 @@ pub fn is_caller_in(edit arrived: http.Arrived<Login>, team: Int) -> Bool {
 
 // Adds a team, and returns the user as its only member.
 pub fn add_team(user: SignedIn<Login>, edit tx: Tx, name: Str) -> Member {
-  check_token_is_current(user, edit tx)
+  begin_as(user, edit tx)
   team = Teams.add_tenant(edit tx, "name = {name}")
   tx.execute(
     "insert into {Memberships.writable(team)} (account, role) values ({user.id.account}, {Role.owner})"

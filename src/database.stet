@@ -192,5 +192,19 @@ pub Migrations is db.Schema {
         end $$
         """,
     ),
+    // If statistics show only one row, as they may after a purge, all indexes look equally good,
+    // and Postgres takes the newest that it can use. It can use any that has team_id, by reading
+    // all of it. So these have to be newer than the foreign keys' indexes, and partial.
+    db.step(
+      "renew_indexes",
+      """
+        alter table entry drop constraint one_name_per_folder;
+        drop index entry_by_target, entry_in_trash;
+        create unique index one_name_per_folder on entry (parent_id, team_id, name_key)
+          where parent_id is not null;
+        create index entry_by_target on entry (target_id, team_id) where target_id is not null;
+        create index entry_in_trash on entry (team_id, trashed_at, id) where trashed_at is not null
+        """,
+    ),
   ]
 }

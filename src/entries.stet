@@ -72,7 +72,7 @@ data Child is Row { entry: Entry, name_key: Text }
 
 // The folder may be live or in the trash.
 pub fn children(edit tx: Tx, member: Member, folder_id: Int, paging: Paging) -> Page<Entry> {
-  rows = member.entries().where("parent_id = {folder_id}")
+  rows: sql.Rows<Child> = "select * from {member.entries()} where parent_id = {folder_id}"
   page = tx.page<Child>(rows, "name_key", paging.page())
   Page { items: page.items.map(child => child.entry), next: page.next }
 }

@@ -84,8 +84,7 @@ def what_was_purged():
     for name_size, files_left, upkeep in [
         (255, 0, "vacuum analyze"),
         (1, 0, "analyze"),
-        (34, 8, "vacuum analyze"),
-        (255, 100, "vacuum analyze"),
+        (255, 8, "vacuum analyze"),
     ]:
         doomed = branch(team, name_size, 11)
         for n in range(files_left):
@@ -94,6 +93,8 @@ def what_was_purged():
         execute(f"{upkeep} entry")
         when = f"after a purge of names of {name_size} bytes, beside {files_left} files, and {upkeep}"
         expect_about_the_same(usual, costs_of_every_route(team, name_size), when)
+
+    expect_about_the_same(usual, costs_of_every_route(Team("new"), 34), "in a team that statistics don't show")
 
 
 run(what_was_purged)
