@@ -7,16 +7,10 @@ sys.path.insert(0, os.path.join(os.path.dirname(os.path.abspath(__file__)), ".."
 from service import MAX_DEPTH, MAX_ENTRIES, Team, execute, run
 
 
-def seed(team, statements):
-    """Adds rows directly, for shapes that would take too many requests."""
-    count = f"(select count(*) - 1 from entry where team_id = {team.id})"
-    execute(f"{statements}; update team set entry_count = {count} where id = {team.id}")
-
-
 def widest_folder():
     team, files = Team("wide"), MAX_ENTRIES // 2 - 2
     wide = team.add("folders", team.root, "wide")
-    seed(team, f"""
+    team.seed(f"""
         insert into entry (team_id, parent_id, kind, name, name_key, bytes)
         select {team.id}, {wide}, 'file', 'a (' || n || ')', 'a (' || n || ')', 1
         from generate_series(2, {files} + 1) n;
@@ -44,7 +38,7 @@ def most_scattered_shortcuts():
     """A page of broken shortcuts, whose chains between them pass through nearly the whole team."""
     team, first, chains, hops = Team("scattered"), 10**12, 100, 19
     size, gone = MAX_DEPTH * hops, team.add("folders", team.root, "gone")
-    seed(team, f"""
+    team.seed(f"""
         insert into entry (id, team_id, parent_id, kind, name, name_key, target_id)
         select {first} + n, {team.id},
           case when n % {MAX_DEPTH} = 0 then {team.root} else {first} + n - 1 end,
@@ -71,7 +65,7 @@ def fullest_trash():
     team, first, levels = Team("trash"), 3 * 10**12, MAX_DEPTH - 2
     item = team.add("folders", team.root, "item")
     part, chains = team.add("folders", item, "part"), (MAX_ENTRIES - 2) // levels
-    seed(team, f"""
+    team.seed(f"""
         insert into entry (id, team_id, parent_id, kind, name, name_key)
         select {first} + n, {team.id},
           case when n % {levels} = 0 then {part} else {first} + n - 1 end, 'folder', name, name
@@ -97,7 +91,7 @@ def most_followed_shortcut():
     team, first = Team("followed"), 4 * 10**12
     hub = team.add("shortcuts", team.root, "hub", target_id=team.root)
     folder = team.add("folders", team.root, "folder")
-    seed(team, f"""
+    team.seed(f"""
         insert into entry (id, team_id, parent_id, kind, name, name_key, target_id)
         select {first} + n, {team.id}, {folder}, 'shortcut', n, n, {hub}
         from generate_series(1, {MAX_ENTRIES - 2}) n""")

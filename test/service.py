@@ -56,6 +56,19 @@ class Team:
         self.send(204, "POST", f"/entries/{id}/trash")
         self.send(204, "DELETE", f"/trash/{id}")
 
+    def seed(self, statements):
+        """Adds rows directly, for shapes that would take too many requests."""
+        count = f"(select count(*) - 1 from entry where team_id = {self.id})"
+        execute(f"{statements}; update team set entry_count = {count} where id = {self.id}")
+
+    def fill(self, folder, files):
+        """Seeds a folder that's directly in the root with files of one byte."""
+        self.seed(f"""
+            insert into entry (team_id, parent_id, kind, name, name_key, bytes)
+            select {self.id}, {folder}, 'file', 'seeded ' || n, 'seeded ' || n, 1
+            from generate_series(1, {files}) n;
+            update entry set bytes = bytes + {files} where id in ({folder}, {self.root})""")
+
     def joined_by(self, name):
         """Adds a new account to the team, and returns its view."""
         member = copy.copy(self)
