@@ -1,5 +1,6 @@
 // No route should be able to break these rules, so they're tried with plain statements.
 import keys
+import random
 import sql
 import tasks
 import server/db
@@ -94,6 +95,87 @@ test "usage has to add up in every folder that a write touches, but only by the 
     }
 
     execute_together(change)
+  })
+}
+
+// Runs the statements, and says whether each folder's usage is then the sum of its children's, and
+// whether the database would commit them. It keeps none of them.
+fn usage_verdicts(statements: [sql.Statement]) -> (Bool, Bool) {
+  with db.Pool = db.new_pool(), db.Db = test_db.of_scene() {
+    var adds_up = false
+    db.transaction_no_retry(tx => {
+      for statement in statements { _ = tx.execute_and_count(statement) }
+      adds_up = tx.all<Int>("""
+        select id from entry folder where kind = 'folder'
+          and bytes <> (select coalesce(sum(bytes), 0) from entry where parent_id = folder.id)
+        """)
+        .is_empty()
+      _ = tx.execute_and_count("set constraints all immediate")
+      tx.rollback()
+    }) catch e {
+      expect "{e.detail()}".contains("usage_adds_up")
+      return (adds_up, false)
+    }
+
+    (adds_up, true)
+  }
+}
+
+test "whatever a transaction's writes and their order, it's refused just if usage doesn't add up" {
+  set_time_limit(2m)
+  with_team(team => {
+    (a, b) = (team.folder(team.root, "a"), team.folder(team.root, "b"))
+    (inner, item) = (team.folder(a, "inner"), team.folder(b, "item"))
+    (grown, doomed) = (team.file(a, "grown", 9), team.file(a, "doomed", 1))
+    part = team.folder(item, "part")
+    _ = (team.file(inner, "moved", 1), team.file(b, "kept", 9), team.file(item, "kept", 9))
+    purged = [part, team.file(part, "purged", 1)]
+    _ = team.trash(item)
+
+    // Each shifts one byte, so that what's left out of one often makes up for another's.
+    changes: List<List<sql.Statement>> = [
+      [growing([grown], 1), growing([a], 1), growing([team.root], 1)],
+      [growing([grown, a], -1), growing([team.root], -1)],
+      [insertion(b, "file", 1), growing([b, team.root], 1)],
+      [moving(inner, b), growing([a], -1), growing([b], 1)],
+      [trashing(doomed), growing([a, team.root], -1)],
+      [deleting(purged), growing([item], -1)],
+    ]
+
+    var rng = random.new(1), accepted = 0
+    for _ in 0..300 {
+      var statements = List<sql.Statement>()
+      for change in changes {
+        if rng.below(2) == 0 { statements.append(change.filter(_ => rng.below(6) > 0)) }
+      }
+
+      rng.shuffle(edit statements)
+      (adds_up, is_accepted) = usage_verdicts(statements)
+      expect is_accepted == adds_up
+      if is_accepted { accepted += 1 }
+    }
+
+    expect 50 < accepted < 250
+  })
+}
+
+test "usage is checked for a writer that asks for it early, even in the middle of a statement" {
+  with_team(team => {
+    file = team.file(team.root, "file", 5)
+    early: sql.Statement = "set constraints all immediate"
+    (right, wrong) = (growing([file, team.root], 1), growing([file], 1))
+    expect are_refused_by("usage_adds_up", [right, early, wrong])
+    expect are_refused_by("usage_adds_up", [right, early, "set constraints all deferred", wrong])
+    execute_together([
+      early,
+      right,
+      """
+        with grown as (update entry set bytes = bytes + 3 where id = {team.root})
+        insert into entry (team_id, parent_id, kind, name, name_key, bytes)
+        select team_id, id, 'file', 'new', 'new', 3 from entry where id = {team.root}
+        """,
+    ])
+    expect team.usages([team.root]) == [9]
   })
 }
 

@@ -97,4 +97,37 @@ def what_was_purged():
     expect_about_the_same(usual, costs_of_every_route(Team("new"), 34), "in a team that statistics don't show")
 
 
-run(what_was_purged)
+def costs_of_changing_a_file(team, width):
+    """Makes each kind of change to one file, both in a folder of that many and in a small one below."""
+    outer = team.add("folders", team.root, "outer")
+    team.fill(outer, width)
+    inner = team.add("folders", outer, "inner")
+    execute("analyze entry")
+
+    meter, parts = Meter(team), {}
+    for where, folder in [("outer", outer), ("inner", inner)]:
+        def send(what, *request):
+            return meter.send(f"{what} in {where}", *request)
+
+        file = send("add", 201, "POST", "/files", {"parent_id": folder, "name": "a", "size": 1})["id"]
+        send("resize", 200, "PUT", f"/entries/{file}/size", {"size": 2})
+        send("move out", 200, "POST", f"/entries/{file}/move", {"parent_id": team.root})
+        send("move in", 200, "POST", f"/entries/{file}/move", {"parent_id": folder})
+        send("trash", 204, "POST", f"/entries/{file}/trash")
+        send("restore", 200, "POST", f"/trash/{file}/restore", {})
+        parts[where] = file, send("copy", 201, "POST", f"/entries/{file}/copy", {})["id"]
+        send("list", 200, "GET", f"/entries/{folder}/children?limit=1")
+
+    meter.send("trash all", 204, "POST", f"/entries/{outer}/trash")
+    for where, (file, twin) in parts.items():
+        meter.send(f"restore a part of {where}", 200, "POST", f"/trash/{file}/restore", {"name": where})
+        meter.send(f"purge a part of {where}", 204, "DELETE", f"/trash/{twin}")
+    return meter.costs
+
+
+def width_of_folders():
+    usual = costs_of_changing_a_file(Team("narrow"), 1)
+    expect_about_the_same(usual, costs_of_changing_a_file(Team("wide"), 50_000), "beside 50,000 files")
+
+
+run(what_was_purged, width_of_folders)
