@@ -206,5 +206,6 @@ pub Migrations is db.Schema {
         create index entry_in_trash on entry (team_id, trashed_at, id) where trashed_at is not null
         """,
     ),
+    triggers.usage_gaps,
   ]
 }

@@ -356,3 +356,77 @@ pub const changed_targets = db.step(
       for each statement execute function note_new_shortcuts()
     """,
 )
+
+// Replaces `usage`, which read all the children of each folder that a change touched. A folder's
+// gap is its usage less the sum of its children's, and is 0 between transactions. So each statement
+// notes what it adds to each gap, and only a folder whose notes don't cancel out is added up.
+pub const usage_gaps = db.step(
+  "check_usage_gaps",
+  """
+    drop trigger note_added_usage on entry;
+    drop trigger note_changed_usage on entry;
+    drop function note_usage_to_check;
+    alter table usage_to_check add gaps numeric[];
+
+    -- Its argument is 1 for rows that came, and -1 for rows that went. An update has both.
+    create function note_usage_gaps() returns trigger language plpgsql set jit = off as $$
+    begin
+      insert into usage_to_check (folder_ids, gaps)
+      select array_agg(id), array_agg(gap * tg_argv[0]::int) from (
+        select id, sum(bytes) as gap from (
+          select id, bytes from changed where kind = 'folder'
+          union all
+          select parent_id, -bytes from changed where parent_id is not null) share
+        group by id having sum(bytes) <> 0) folder
+      having count(*) > 0;
+      return null;
+    end $$;
+
+    create trigger note_added_usage after insert on entry referencing new table as changed
+      for each statement execute function note_usage_gaps('1');
+    create trigger note_written_usage after update on entry referencing new table as changed
+      for each statement execute function note_usage_gaps('1');
+    create trigger note_replaced_usage after update on entry referencing old table as changed
+      for each statement execute function note_usage_gaps('-1');
+    create trigger note_removed_usage after delete on entry referencing old table as changed
+      for each statement execute function note_usage_gaps('-1');
+
+    -- No note is ever committed, so a transaction sees only its own. The first takes them all.
+    create or replace function check_usage() returns trigger language plpgsql
+    set enable_seqscan = off set jit = off as $$
+    declare doubtful bigint[];
+    begin
+      with note as (delete from usage_to_check where id >= new.id returning folder_ids, gaps)
+      select array(
+        select noted.id from note, unnest(folder_ids, gaps) as noted (id, gap)
+        group by noted.id having sum(gap) <> 0)
+      into doubtful;
+
+      if exists (
+        select from unnest(doubtful) as noted (id),
+          lateral (select id, kind, bytes from entry where entry.id = noted.id offset 0) folder
+        where folder.kind = 'folder'
+          and folder.bytes <> (select coalesce(sum(bytes), 0) from entry where parent_id = folder.id))
+      then perform refuse('usage_adds_up'); end if;
+
+      return null;
+    end $$;
+
+    -- As in `purging_parts`, but without its note.
+    create or replace function check_removed() returns trigger language plpgsql
+    set enable_seqscan = off set jit = off as $$
+    declare
+      kept bigint[] := array(
+        select parent_id from removed where trashed_at is null except select id from removed);
+    begin
+      -- A lock alone wouldn't stop a transaction whose snapshot is older than the item's restore.
+      update team set name = name where id = any(array(select distinct team_id from removed));
+
+      -- A null is the parent of a root.
+      if exists (select from unnest(kept) as parent (id) where id is null or live_depth(id) is not null)
+      then perform refuse('only_trash_is_deleted'); end if;
+
+      return null;
+    end $$
+    """,
+)

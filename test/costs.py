@@ -6,11 +6,14 @@ from service import Team, execute, run
 
 def pages_so_far():
     # A connection hands in its counts as it closes. The server then opens another.
-    while execute("""
-        select pg_terminate_backend(pid) from pg_stat_activity
-        where datname = current_database() and usename = current_user and pid <> pg_backend_pid()"""):
-        pass
     return int(execute("""
+        do $$ begin loop
+          perform pg_stat_clear_snapshot();
+          perform pg_terminate_backend(pid) from pg_stat_activity
+          where datname = current_database() and usename = current_user and pid <> pg_backend_pid();
+          exit when not found;
+          perform pg_sleep(0.01);
+        end loop; end $$;
         select sum(heap_blks_read + heap_blks_hit + coalesce(idx_blks_read + idx_blks_hit, 0))
         from pg_statio_user_tables"""))
 
