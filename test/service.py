@@ -89,6 +89,15 @@ class Team:
     def usage(self, id):
         return self.send(200, "GET", f"/entries/{id}")["usage"]
 
+    def broken_pages(self):
+        """The items of each page of the report of broken shortcuts."""
+        pages, after = [], ""
+        while after is not None:
+            page = self.send(200, "GET", f"/broken-shortcuts?limit=100&after={after}")
+            pages.append(page["items"])
+            after = page.get("next")
+        return pages
+
     def search_trash(self, text, after=""):
         return self.send(200, "GET", f"/trash/search?after={after}&name={urllib.parse.quote(text)}")
 
