@@ -188,8 +188,18 @@ fn expect_same_broken_shortcuts(team: Team, model: Model, ids: Map<Int, Int>) {
     reason: if model.nodes[end].state is :purged { "purged" } else { "trashed" },
   }))
 
-  expect items<Broken>(team.get("/broken-shortcuts"))
-    == expected.sorted_by(broken => broken.shortcut.id)
+  // Three or more take two pages.
+  limit = expected.size / 2 + 1
+  var reply = team.get("/broken-shortcuts?limit={limit}")
+  var listed = items<Broken>(reply)
+  if expected.size > limit {
+    expect listed.size == limit
+    reply = team.get("/broken-shortcuts?limit={limit}&after={reply.text_at("next")}")
+    listed.append(items<Broken>(reply))
+  }
+
+  expect listed == expected.sorted_by(broken => broken.shortcut.id)
+  expect not reply.contains(`"next"`)
 }
 
 data Usage is Json {

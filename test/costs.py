@@ -1,6 +1,7 @@
 #!/usr/bin/env python3
 """What a request's cost may not depend on. The cost is how many pages Postgres reads, which unlike
 the time is the same on a busy machine."""
+import random
 from service import Team, execute, run
 
 
@@ -133,4 +134,44 @@ def width_of_folders():
     expect_about_the_same(usual, costs_of_changing_a_file(Team("wide"), 50_000), "beside 50,000 files")
 
 
-run(what_was_purged, width_of_folders)
+def team_of_shortcuts(name, layout):
+    """Seeds a folder and a shortcut for each letter: s is sound, b is broken and t is in the trash.
+    Returns the team, and the ids of the broken ones."""
+    team = Team(name)
+    gone, item = team.add("folders", team.root, "gone"), team.add("folders", team.root, "item")
+    first, rows = item + 100, f"unnest(string_to_array('{layout}', null)) with ordinality as row (letter, n)"
+    team.seed(f"""
+        insert into entry (id, team_id, parent_id, kind, name, name_key, target_id)
+        select {first} + 2 * n + inside, {team.id},
+          case when inside = 1 then {first} + 2 * n when letter = 't' then {item} else {team.root} end,
+          case when inside = 1 then 'shortcut' else 'folder' end, n, n,
+          case when inside = 0 then null when letter = 's' then {first} + 2 * n else {gone} end
+        from {rows}, generate_series(0, 1) inside""")
+    for id in [gone, item]:
+        team.send(204, "POST", f"/entries/{id}/trash")
+    return team, [first + 2 * n + 1 for n, letter in enumerate(layout, 1) if letter == "b"]
+
+
+def how_many_are_broken():
+    """However they're spread, listing them all costs a few walks of the live tree, a little for each
+    one that's listed, and less for each in the trash."""
+    rng = random.Random(1)
+    layouts = {
+        "all": "b" * 3000,
+        "none": "s" * 6000,
+        "sparse": ("s" * 9 + "b") * 600,
+        "clumps": "".join(rng.choice("sbt") * rng.choice([1, 99, 100, 101, 400]) for _ in range(60)),
+        "past-the-trash": "b" * 150 + "t" * 21_000 + "sb" * 125,
+    }
+    for name, layout in layouts.items():
+        team, broken = team_of_shortcuts(name, layout)
+        meter = Meter(team)
+        meter.send("walk", 200, "GET", f"/entries/{team.root}/usage")
+        pages = [[row["shortcut"]["id"] for row in page] for page in team.broken_pages()]
+        assert pages == [broken[at : at + 100] for at in range(0, max(len(broken), 1), 100)], name
+
+        cost, most = pages_so_far() - meter.total, 3 * meter.costs["walk"] + 30 * len(broken) + 2 * layout.count("t")
+        assert cost < most, f"for {name}, the report read {cost} pages, and not under {most}"
+
+
+run(what_was_purged, width_of_folders, how_many_are_broken)
