@@ -207,5 +207,14 @@ pub Migrations is db.Schema {
         """,
     ),
     triggers.usage_gaps,
+    // For the report of broken shortcuts. No walk names this kind, so none can use it to scan a
+    // team.
+    db.step(
+      "index_shortcuts_in_order",
+      """
+        create index concurrently if not exists shortcuts_in_order on entry (team_id, id)
+          where kind = 'shortcut'
+        """,
+    ),
   ]
 }

@@ -1,13 +1,14 @@
 // What owners can ask: what is filling a quota, and which shortcuts lead nowhere.
 import json { Json }
 import sql { Row }
-import server/db { Page, Tx }
+import server/db { Page, PageRequest, Tx }
 import server/http
 import server/verbs { Verbs }
 import ./access { Login, Member, Owner }
 import ./entries { View }
 import ./quotas
 import ./store
+import ./survey { Links, Survey }
 import ./teams { Paging }
 import ./tree { Entry, Excerpt, Place }
 
@@ -74,7 +75,7 @@ data Found is Row { id: Int }
 
 // The live shortcuts that lead, in any number of hops, to something that isn't live. This uses
 // `except` and `intersect`, since Postgres might make a nested loop of a join between the two sets.
-fn broken_shortcuts(member: Member, root: Place) -> sql.Rows<Found> {
+fn all_broken(member: Member, root: Place) -> sql.Rows<Found> {
   """
     with recursive live as (
       select id, target_id from {store.branch(member, root.id())} branch where kind <> 'file'),
@@ -87,10 +88,39 @@ fn broken_shortcuts(member: Member, root: Place) -> sql.Rows<Found> {
     """
 }
 
+const max_batch = 5_000
+const max_trashed_seen = 5_000
+
+// At least the broken shortcuts of one page and the next one after it. This takes the team's
+// shortcuts in order from where the page starts, so all the pages together read each about once.
+// But if very many are in the trash, it's quicker to walk the live tree, which leaves those out.
+fn broken_for_page(edit tx: Tx, member: Member, wanted: PageRequest) -> sql.Rows<Found> {
+  var survey = Survey(), broken = List<Int>(), trashed_seen = 0
+  var next = PageRequest { after: wanted.after, limit: wanted.limit + 1 }
+  while trashed_seen < max_trashed_seen {
+    batch = tx.page<Links>(store.all_shortcuts(member), "id", next)
+    store.add_to_survey(edit tx, member, edit survey, batch.items)
+    for shortcut in batch.items {
+      match survey.state_of(shortcut.id) {
+        :broken => broken.push(shortcut.id)
+        :not_live => trashed_seen += 1
+        :sound => {}
+      }
+    }
+
+    if broken.size > wanted.limit or batch.next is none {
+      return "select id from {member.entries()} where id = any({broken})"
+    }
+
+    next = PageRequest { after: batch.next, limit: min(2 * next.limit, max_batch) }
+  }
+
+  all_broken(member, store.find_root(edit tx, member))
+}
+
 fn list_broken_shortcuts(owner: Owner, edit tx: Tx, paging: Paging) -> Page<Broken> {
   member = owner.member
-  root = store.find_root(edit tx, member)
-  page = tx.page<Found>(broken_shortcuts(member, root), "id", paging.page())
+  page = tx.page<Found>(broken_for_page(edit tx, member, paging.page()), "id", paging.page())
   excerpt = store.around(edit tx, member, page.items.map(found => found.id))
   Page { items: page.items.map(found => diagnose(excerpt, found.id)), next: page.next }
 }

@@ -27,7 +27,15 @@ test "the usage report names the largest live things, and the quota that binds" 
 }
 
 test "broken shortcuts are listed with why, until a restore mends them" {
+  set_time_limit(2m)
+  doublings = each(0, 10)
   with_team(team => {
+    // With 8,192 shortcuts in the trash, the report is made in another way.
+    clutter = team.folder(team.root, "clutter")
+    _ = team.chain(clutter, team.root, 8)
+    for _ in 0..doublings { _ = team.copy_to(clutter, clutter) }
+    _ = team.trash(clutter)
+
     (outer, doomed) = (team.folder(team.root, "outer"), team.folder(team.root, "doomed"))
     inner = team.folder(outer, "inner")
     direct = team.shortcut(team.root, "direct", inner)

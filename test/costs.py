@@ -170,7 +170,8 @@ def how_many_are_broken():
         pages = [[row["shortcut"]["id"] for row in page] for page in team.broken_pages()]
         assert pages == [broken[at : at + 100] for at in range(0, max(len(broken), 1), 100)], name
 
-        cost, most = pages_so_far() - meter.total, 3 * meter.costs["walk"] + 30 * len(broken) + 2 * layout.count("t")
+        cost = pages_so_far() - meter.total
+        most = 3 * meter.costs["walk"] + 30 * len(broken) + 4 * layout.count("t")
         assert cost < most, f"for {name}, the report read {cost} pages, and not under {most}"
 
 
