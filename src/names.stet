@@ -21,18 +21,19 @@ fn is_forbidden(char: Char) -> Bool { char is '/' | '\u{0}'..='\u{1f}' | '\u{7f}
 // an accent was typed, count as one.
 pub fn key(name: Str) -> Text { unicode.name_key(name) }
 
-// A key joins an accent to its letter only if Unicode has one character for both. Any other follows
-// its letter, and matches this regular expression of Postgres's.
-pub const loose_accent: Str = `[\u0300-\u036f]`
+// Whether a key has the wanted one in it, with no further accent on its last letter. A key joins an
+// accent to its letter only if Unicode has one character for both, and any other follows it.
+pub fn has_match(name_key: Str, wanted: Str) -> Bool {
+  bytes = name_key.bytes
+  for end in wanted.size..=bytes.size {
+    if bytes[..end].ends_with(wanted) and not has_accent_at(bytes, end) { return true }
+  }
 
-// A regular expression for a key that has the text, and no further accent on its last letter.
-pub fn search_pattern(text: Str) -> Text {
-  key(text).char_list().map(char => escaped(char)).join("") + "(?!{loose_accent})"
+  false
 }
 
-// Only an ASCII character can have a special meaning.
-fn escaped(char: Char) -> Text {
-  if Int(char) < 128 { `\u` + Int(char).hex(4) } else { "{char}" }
+fn has_accent_at(bytes: [u8], at: Int) -> Bool {
+  bytes.decode_char(at) is some((char, _)) and char is '\u{300}'..='\u{36f}'
 }
 
 const max_extension_bytes = 16

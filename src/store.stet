@@ -196,7 +196,7 @@ pub fn too_many_hops() -> error.Error {
 
 // ## Writing
 
-const max_entries = 200_000
+pub const max_entries = 200_000
 
 // Each team has a range of ids to itself, so that they say nothing of what other teams add.
 const ids_per_team = 1_000_000_000

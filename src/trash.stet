@@ -6,7 +6,7 @@
 // purged in the same way as an item, and its bytes also leave the folders that stay behind.
 import json { Json }
 import sql { Row }
-import server/db { Page, Tx }
+import server/db { Page, PageRequest, Tx }
 import server/http
 import server/row
 import server/row_ids { Id }
@@ -23,7 +23,10 @@ pub fn add_routes(edit router: http.Router<Login>) {
   router.change("POST /teams/:team/entries/:id/trash", trash)
   router.query("GET /teams/:team/trash", list_trash)
   router.query("GET /teams/:team/trash/:id/children", list_children)
-  router.query("GET /teams/:team/trash/search", search)
+  router.with(http.Options { cpu: 1s }, group => {
+    group.query("GET /teams/:team/trash/search", search)
+  })
+
   router.change("POST /teams/:team/trash/:id/restore", restore)
   router.with(
     branches.rewrites_a_branch,
@@ -88,10 +91,14 @@ fn list_children(member: Member, edit tx: Tx, id: Int, paging: Paging) -> Page<T
 
 data Search is http.Query { name: Name }
 data Found is Row { id: Int }
+data Named is Row { id: Int, name_key: Text }
 
-// This walks down from every item, so it reads all of the trash and nothing that's live. A long
-// pattern is far slower than `strpos`, so it's tried only on the few names that need it.
-fn named_like(member: Member, text: Str) -> sql.Rows<Found> {
+// Postgres takes time for a text's length times a name's, so it only looks for this much of one.
+const start_bytes = 16
+const batch_size = 2_000
+
+// This walks down from every item, so it reads all of the trash and nothing that's live.
+fn keys_with(member: Member, start: Str) -> sql.Rows<Found> {
   """
     with recursive trashed as (
       select id, kind, name_key from {member.entries()} where trashed_at is not null
@@ -99,15 +106,37 @@ fn named_like(member: Member, text: Str) -> sql.Rows<Found> {
       select child.id, child.kind, child.name_key from trashed,
         lateral (select * from {member.entries()} where entry.parent_id = trashed.id offset 0) child
       where trashed.kind = 'folder')
-    select id from trashed
-    where strpos(name_key, {names.key(text)}) > 0
-      and (name_key !~ {names.loose_accent} or name_key ~ {names.search_pattern(text)})
+    select id from trashed where strpos(name_key, {start}) > 0
     """
+}
+
+// At least the matches of one page and the next one after it.
+fn matches_for_page(
+  edit tx: Tx,
+  member: Member,
+  text: Str,
+  wanted: PageRequest,
+) -> sql.Rows<Found> {
+  key = names.key(text)
+  all_the_rest = PageRequest { after: wanted.after, limit: store.max_entries }
+  candidates = tx.page<Found>(keys_with(member, key.first_bytes(start_bytes)), "id", all_the_rest)
+
+  var matches = List<Int>()
+  for ids in candidates.items.map(found => found.id).chunks(batch_size) {
+    for named in tx.all<Named>("select * from {member.entries()} where id = any({ids})") {
+      if names.has_match(named.name_key, key) { matches.push(named.id) }
+    }
+
+    if matches.size > wanted.limit { break }
+  }
+
+  "select id from {member.entries()} where id = any({matches})"
 }
 
 // Paths are worked out only for the page, since each can take 25 KB.
 fn search(member: Member, edit tx: Tx, wanted: Search, paging: Paging) -> Page<TrashView> {
-  page = tx.page<Found>(named_like(member, wanted.name), "id", paging.page())
+  matches = matches_for_page(edit tx, member, wanted.name, paging.page())
+  page = tx.page<Found>(matches, "id", paging.page())
   excerpt = store.enclosing(edit tx, member, page.items.map(found => found.id))
   places = page.items.map(
     found => excerpt.locate_in_trash(found.id) else panic("the query only finds trashed entries")

@@ -169,7 +169,7 @@ test "a search ignores case and how an accent was typed, but not the accent" {
 
 test "no character of a search is a wildcard" {
   with_team(team => {
-    ending = each("b", "b\u{302}")  // A name with a loose accent is matched in another way.
+    ending = each("b", "b\u{302}")
     names = `%_\*?.+^$|()[]{}'"😀`.char_list().map(char => "a{char}{ending}")
     team.trash_files(names + ["ax{ending}", "a{ending}", "語"])
     for name in names { expect team.found(name) == [name] }
