@@ -167,6 +167,28 @@ test "a search ignores case and how an accent was typed, but not the accent" {
   })
 }
 
+test "a rare accent counts too" {
+  with_team(team => {
+    accented =
+      "\u{301}\u{1dc4}\u{1dc7}\u{1ab0}\u{20d7}\u{fe20}".char_list().map(accent => "q{accent}.txt")
+    names: List<Text> = ["q.txt"] + accented
+    team.trash_files(names)
+    expect team.found("q") == ["q.txt"]
+    expect team.found("Q\u{1dc4}") == ["q\u{1dc4}.txt"]
+    expect team.found(".txt") == names
+  })
+}
+
+test "a further accent stops a match, but not a later one, and a vowel sign doesn't" {
+  with_team(team => {
+    names: List<Text> = ["q\u{301}\u{1dc4}", "q\u{1dc4}q", "\u{915}\u{93f}"]
+    team.trash_files(names)
+    expect team.found("q\u{301}") == []
+    expect team.found("q") == [names[1]]
+    expect team.found("\u{915}") == [names[2]]
+  })
+}
+
 test "no character of a search is a wildcard" {
   with_team(team => {
     ending = each("b", "b\u{302}")
