@@ -1,7 +1,9 @@
 // Looking inside the trash, and restoring or purging part of an item.
 import json { Json }
 import keys
+import random
 import tasks
+import unicode
 import server/scenarios { Reply, wait }
 import ./helpers {
   Team, all_rows, execute_plainly, into, is_conflict, named, new_team, sign_up, test_keys, texts,
@@ -186,6 +188,69 @@ test "a further accent stops a match, but not a later one, and a vowel sign does
     expect team.found("q\u{301}") == []
     expect team.found("q") == [names[1]]
     expect team.found("\u{915}") == [names[2]]
+  })
+}
+
+// The first and last of each range, from NOTES.md.
+const accents: List<(u32, u32)> = [
+  (0x300, 0x36f),
+  (0x1ab0, 0x1aff),
+  (0x1dc0, 0x1dff),
+  (0x20d0, 0x20ff),
+  (0xfe20, 0xfe2f),
+]
+
+fn is_accent(char: Char) -> Bool { accents.any(((first, last)) => first <= Int(char) <= last) }
+
+test "every accent stops a match, and nothing beside them does" {
+  set_time_limit(2m)
+  with_team(team => {
+    var names = List<Text>(), expected = List<Text>()
+    for (first, last) in accents {
+      for code in first - 4..=last + 4 {
+        char = Char.of(code) else panic("these aren't surrogates")
+        names.push("{code} q{char}")
+        if not is_accent(char) { expected.push("{code} q{char}") }
+      }
+    }
+
+    team.trash_files(names)
+    expect team.found("q") == expected
+  })
+}
+
+// Unicode has no one character for any two of these, so they can be compared one by one. U+0345 is
+// an accent whose capital is the letter iota, and U+093F is a vowel sign.
+const few_chars: Str = "qqqQ\u{3b9}\u{345}\u{1dc4}\u{20d7}\u{93f}"
+
+fn random_text(edit rng: random.Rng, size: Int) -> Text {
+  List.filled_by(size, _ => "{rng.choice(few_chars.char_list()) else 'q'}").join("")
+}
+
+fn plainly_matches(name: Str, text: Str) -> Bool {
+  (chars, wanted) = (unicode.nfd(name).char_list(), unicode.nfd(text).char_list())
+  for end in wanted.size..=chars.size {
+    found = chars[end - wanted.size..end]
+    is_same = found.map(c => unicode.fold_char(c)) == wanted.map(c => unicode.fold_char(c))
+    if is_same and (end == chars.size or not is_accent(chars[end])) { return true }
+  }
+
+  false
+}
+
+test "a search lists exactly the names that a plain comparison finds" {
+  set_time_limit(2m)
+  with_team(team => {
+    var rng = random.new(1)
+    names = List.filled_by(90, n => "{n} {random_text(edit rng, 1 + n % 24)}")
+    team.trash_files(names)
+    for n in 0..150 {
+      // Half are taken from a name, so that long ones match too.
+      chars = names[n % names.size].cut(' ').1?.char_list() else []
+      taken = chars.first_items(1 + rng.below(chars.size)).map(char => "{char}").join("")
+      text = if n % 2 == 0 { taken } else { random_text(edit rng, 1 + rng.below(4)) }
+      expect team.found(text) == names.filter(name => plainly_matches(name, text))
+    }
   })
 }
 
