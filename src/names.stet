@@ -21,19 +21,30 @@ fn is_forbidden(char: Char) -> Bool { char is '/' | '\u{0}'..='\u{1f}' | '\u{7f}
 // an accent was typed, count as one.
 pub fn key(name: Str) -> Text { unicode.name_key(name) }
 
-// Whether a key has the wanted one in it, with no further accent on its last letter. A key joins an
+// Whether a name's key has the wanted one in it, with no accent directly after. A key joins an
 // accent to its letter only if Unicode has one character for both, and any other follows it.
-pub fn has_match(name_key: Str, wanted: Str) -> Bool {
-  bytes = name_key.bytes
-  for end in wanted.size..=bytes.size {
-    if bytes[..end].ends_with(wanted) and not has_accent_at(bytes, end) { return true }
+pub fn has_match(name: Str, name_key: Str, wanted: Str) -> Bool {
+  // The first is far quicker, and rules out all but a few names.
+  has_match_by(name_key, name_key, wanted)
+    and has_match_by(key_with_all_accents(name), name_key, wanted)
+}
+
+// `accents` has each character of the key at the same offset, or an accent in its place.
+fn has_match_by(accents: [u8], name_key: [u8], wanted: [u8]) -> Bool {
+  for end in wanted.size..=name_key.size {
+    if name_key[..end].ends_with(wanted) and not has_accent_at(accents, end) { return true }
   }
 
   false
 }
 
+// Ignoring case turns the accent U+0345 into the letter iota. U+034F is as long, and stays an
+// accent.
+fn key_with_all_accents(name: Str) -> Text { key(unicode.nfd(name).replace("\u{345}", "\u{34f}")) }
+
 fn has_accent_at(bytes: [u8], at: Int) -> Bool {
-  bytes.decode_char(at) is some((char, _)) and char is '\u{300}'..='\u{36f}'
+  (char, _) = bytes.decode_char(at) else return false
+  Int(char) is 0x300..=0x36f | 0x1ab0..=0x1aff | 0x1dc0..=0x1dff | 0x20d0..=0x20ff | 0xfe20..=0xfe2f
 }
 
 const max_extension_bytes = 16

@@ -91,7 +91,7 @@ fn list_children(member: Member, edit tx: Tx, id: Int, paging: Paging) -> Page<T
 
 data Search is http.Query { name: Name }
 data Found is Row { id: Int }
-data Named is Row { id: Int, name_key: Text }
+data Named is Row { id: Int, name: Text, name_key: Text }
 
 // Postgres takes time for a text's length times a name's, so it only looks for this much of one.
 const start_bytes = 16
@@ -124,7 +124,7 @@ fn matches_for_page(
   var matches = List<Int>()
   for ids in candidates.items.map(found => found.id).chunks(batch_size) {
     for named in tx.all<Named>("select * from {member.entries()} where id = any({ids})") {
-      if names.has_match(named.name_key, key) { matches.push(named.id) }
+      if names.has_match(named.name, named.name_key, key) { matches.push(named.id) }
     }
 
     if matches.size > wanted.limit { break }
