@@ -54,12 +54,14 @@ fn account_of(login: Login) -> Text { login.account }
 //   expect a few rows, and read the whole table, or its smallest index, to find each one. For the
 //   rest of the transaction, with its triggers and foreign keys, these settings have it use the
 //   index that reads the fewest rows, however many pages that has. database.stet sees to ties.
+//   They also make planning look free, so the last stops it from planning again for every row.
 fn begin_as(user: SignedIn<Login>, edit tx: Tx) {
   current = tx.one<Int>("""
     select (
-      select count(set_config(setting, '0', true)) from unnest(array[
-        'enable_seqscan', 'enable_bitmapscan', 'jit',
-        'seq_page_cost', 'random_page_cost', 'cpu_operator_cost']) as setting)
+      select count(set_config(setting, value, true)) from (values
+        ('enable_seqscan', 'off'), ('enable_bitmapscan', 'off'), ('jit', 'off'),
+        ('seq_page_cost', '0'), ('random_page_cost', '0'), ('cpu_operator_cost', '0'),
+        ('plan_cache_mode', 'force_generic_plan')) as wanted (setting, value))
     from {own_account(user)} where token_hash = {user.id.token_hash}
     """)
   if current is none { fail error.new(401, "that token has been replaced") }
