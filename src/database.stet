@@ -194,7 +194,8 @@ pub Migrations is db.Schema {
     ),
     // If statistics show only one row, as they may after a purge, all indexes look equally good,
     // and Postgres takes the newest that it can use. It can use any that has team_id, by reading
-    // all of it. So these have to be newer than the foreign keys' indexes, and partial.
+    // all of it. So any index but the foreign keys' has to be partial, and newer than those. Its
+    // name has to sort after entry_with_kind too, since pg_restore makes them in that order.
     db.step(
       "renew_indexes",
       """
@@ -202,8 +203,8 @@ pub Migrations is db.Schema {
         drop index entry_by_target, entry_in_trash;
         create unique index one_name_per_folder on entry (parent_id, team_id, name_key)
           where parent_id is not null;
-        create index entry_by_target on entry (target_id, team_id) where target_id is not null;
-        create index entry_in_trash on entry (team_id, trashed_at, id) where trashed_at is not null
+        create index shortcuts_by_target on entry (target_id, team_id) where target_id is not null;
+        create index trash_by_time on entry (team_id, trashed_at, id) where trashed_at is not null
         """,
     ),
     triggers.usage_gaps,
