@@ -1,11 +1,7 @@
 # Notes
 
 ## Open questions about the spec
-1. The ticket lets a shortcut point at any target that a new one could have. But that could make a
-   loop, as by pointing `current` at `latest`, or push a chain that leads to it past 40. Either would
-   break rule 5, so both are refused, with 409 `too_many_hops`. Should a loop have a code of its own?
-2. Shortcuts in the trash count toward that 40, since they have to stay restorable (rule 7). So a
-   chain in the trash can block the change until it's purged, or restored and shortened. Is that wanted?
+None.
 
 ## Rules that must always hold
 An *item* is what `GET /trash` lists, and a *part* is any entry beneath an item's top. Whatever was
@@ -28,6 +24,9 @@ trashed separately is its own item, and never a part of another.
    changes nothing.
 10. Once that has succeeded, paths through the shortcut and the report of broken shortcuts go by the
     new target.
+11. A request doesn't get many times slower because of what was purged earlier, nor a change to one
+    file because of how wide its folders are.
+12. The report lists every broken shortcut exactly once, and a search lists exactly the names that match.
 
 ## Other rules
 - Owners, admins and members are ranks in a team. An owner is the team's, and not a folder's.
@@ -43,7 +42,8 @@ trashed separately is its own item, and never a part of another.
 - A trashed folder's children are ordered as live ones are. Shortcuts in the trash aren't followed.
 - A search of the trash lists, by rising id, every item and part whose own name contains the text,
   which has to be a valid name. It ignores case and how an accent was typed, and has no wildcards.
-  Accents count, so `cafe` doesn't find `café`, and `q` doesn't find a `q` that has one.
+  A match doesn't count if an accent directly follows it, and README.md says what an accent is.
+  That goes for U+0345 too, though its capital is a letter. So `α` doesn't find `ᾳ`, but `ΑΙ` does.
 - A part's `old_path` is where it was when its item was trashed, and its `trashed_at` and
   `trashed_by` are its item's.
 - A restored item goes into the nearest live folder of those that enclosed it when it was trashed,
@@ -62,6 +62,7 @@ trashed separately is its own item, and never a part of another.
   that point at it follow it there, earlier copies of it don't, and its old target no longer matters.
 - The refusals for that come in order: 404 or `not_a_shortcut` for the shortcut, then those that a new
   shortcut would get for the target, then `too_many_hops` for a loop or a chain of more than 40.
+  Shortcuts in the trash count toward the 40, so that they can always be restored.
 - A shortcut stands for its folder as a `parent_id`, and in the routes for children, quota and usage.
   Moving, copying, trashing or pointing one elsewhere acts on the shortcut itself.
 - A copied shortcut whose target is inside the copied branch leads to the copy of that. A folder
