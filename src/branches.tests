@@ -96,6 +96,15 @@ test "a copy is numbered if its name is taken, unless the name was asked for" {
   })
 }
 
+test "a copy's number goes before an extension of up to 16 bytes, and after a longer one" {
+  with_team(team => {
+    (short, long) = ("x".repeat(16), "x".repeat(17))
+    files = [short, long].map(extension => team.file(team.root, "a.{extension}", 1))
+    expect files.map(file => team.post("/entries/{file}/copy").text_at("name"))
+      == ["a (2).{short}", "a.{long} (2)"]
+  })
+}
+
 test "a branch can be copied into itself, as deep as a path allows" {
   with_team(team => {
     branch = team.folder(team.root, "branch")

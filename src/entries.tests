@@ -37,6 +37,16 @@ test "a name has to be valid, and free in its folder" {
   })
 }
 
+test "case follows Unicode's default, so a capital I with a dot isn't an i" {
+  with_team(team => {
+    for name in ["\u{130}zmir", "izmir"] {
+      expect team.post("/folders", placed(team.root, name).finish()).status() == 201
+    }
+
+    expect is_conflict(team.post("/folders", placed(team.root, "IZMIR").finish()), "name_taken")
+  })
+}
+
 test "a path has at most 100 names" {
   with_team(team => {
     deepest = team.nest(team.root, 100)

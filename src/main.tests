@@ -3,7 +3,7 @@
 import keys
 import tasks
 import server/access_test { Customer }
-import server/scenarios
+import server/scenarios { anonymous }
 import ./helpers { Team, new_team, sign_up, test_keys, with_server, with_team }
 
 with scenarios
@@ -42,6 +42,10 @@ test "whatever fails, a copy that's retried under its key is made once" {
 }
 
 // ## Access
+
+test "the health check needs no token" {
+  with_server(() => expect anonymous().get("/healthz").status() == 200)
+}
 
 fn set_up_team(name: Str) -> Customer {
   owner = new_team(sign_up(name))

@@ -58,6 +58,21 @@ test "only administrators change a quota, and not to less than is used" {
   })
 }
 
+test "a quota belongs to its folder and not to a path, so only the root's can't be shed" {
+  with_team(team => {
+    (member, first) = (team.joined_by("bo", "member"), team.folder(team.root, "a"))
+    _ = (team.set_quota(team.root, 100), team.set_quota(first, 1))
+    expect member.trash(first).status() == 204
+    second = member.folder(team.root, "a")
+    expect member.add_file(second, "large", 100).status() == 201
+    expect is_conflict(member.add_file(second, "small", 1), "over_quota")
+
+    restored = member.restore(first)
+    expect restored.text_at("path") == "/a (2)"
+    expect restored.int_at("quota") == 1 and restored.int_at("usage") == 0
+  })
+}
+
 test "sizes are in range, and so is their total" {
   with_team(team => {
     for size in [-1, max_bytes + 1] {

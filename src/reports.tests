@@ -26,6 +26,36 @@ test "the usage report names the largest live things, and the quota that binds" 
   })
 }
 
+test "each list of the usage report has 20 rows, or as many as are asked for up to 100" {
+  with_team(team => {
+    for size in 0..=21 { _ = team.file(team.root, "file {size}", size) }
+    path = "/entries/{team.root}/usage"
+    sizes = List.filled_by(21, i => "{21 - i}")
+    for list in ["largest_children", "largest_files"] {
+      expect texts(team.get(path), list, "size") == sizes[..20]
+      expect texts(team.get("{path}?limit=100"), list, "size") == sizes
+    }
+
+    for limit in [0, 101] { expect team.get("{path}?limit={limit}").status() == 400 }
+  })
+}
+
+test "of two quotas that leave the same room, the usage report names the inner one" {
+  with_team(team => {
+    outer = team.folder(team.root, "outer")
+    inner = team.folder(outer, "inner")
+    _ = (team.set_quota(outer, 30), team.file(outer, "a", 10))
+    _ = (team.set_quota(inner, 20), team.file(inner, "a", 5))
+    expect team.get("/entries/{outer}/usage").int_at("room") == 15
+    tied = team.get("/entries/{inner}/usage")
+    expect tied.int_at("room") == 15 and tied.text_at("limited_by.path") == "/outer/inner"
+
+    _ = team.set_quota(outer, 29)
+    report = team.get("/entries/{inner}/usage")
+    expect report.int_at("room") == 14 and report.text_at("limited_by.path") == "/outer"
+  })
+}
+
 test "broken shortcuts are listed with why, until a restore mends them" {
   set_time_limit(2m)
   doublings = each(0, 10)

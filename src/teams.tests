@@ -53,3 +53,11 @@ test "an account creates at most 100 teams, and the operator none" {
     expect operator().post("/teams", named("staff")).status() == 403
   })
 }
+
+test "a team's name is 1 to 100 characters, however many bytes those take" {
+  with_server(() => {
+    ann = sign_up("ann")
+    expect ann.post("/teams", named("語".repeat(100))).status() == 201
+    for name in ["語".repeat(101), ""] { expect ann.post("/teams", named(name)).status() == 400 }
+  })
+}

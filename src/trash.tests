@@ -1,6 +1,8 @@
 import keys
 import server/scenarios { wait }
-import ./helpers { all_rows, execute_plainly, into, is_conflict, named, test_keys, with_team }
+import ./helpers {
+  all_rows, execute_plainly, into, is_conflict, named, test_keys, texts, with_team,
+}
 
 with scenarios
 with Keys, keys.KeyChecks = test_keys()
@@ -38,6 +40,25 @@ test "a trashed branch frees its bytes and is out of reach, until it's restored"
     expect team.resolve("/link/a").int_at("id") == file
     expect team.get("/trash").int_at("items.size") == 0
     expect is_conflict(team.trash(team.root), "is_root")
+  })
+}
+
+test "the trash is listed newest first, and says who trashed each item even after they've left" {
+  with_team(team => {
+    bo = team.joined_by("bo", "member")
+    files = ["a", "b", "c"].map(name => team.file(team.root, name, 1))
+    for at in [1, 2, 0] {
+      _ = bo.trash(files[at])
+      wait(1s)
+    }
+
+    expect bo.delete("/members/bo").status() == 204
+    first = team.get("/trash?limit=2")
+    rest = team.get("/trash?limit=2&after={first.text_at("next")}")
+    expect texts(first, "items", "name") == ["a", "c"]
+    expect texts(rest, "items", "name") == ["b"] and not rest.contains(`"next"`)
+    expect texts(first, "items", "trashed_by") + texts(rest, "items", "trashed_by")
+      == ["bo", "bo", "bo"]
   })
 }
 
@@ -103,6 +124,24 @@ test "a branch whose home has filled up, or gone too deep, stays in the trash" {
     _ = (team.set_quota(home, 6), team.move(home, team.nest(team.root, 98)))
     expect is_conflict(team.restore(branch), "too_deep")
     expect team.post("/trash/{branch}/restore", into(team.root)).text_at("path") == "/branch"
+  })
+}
+
+test "no quota bounds the trash, but the root's bounds what comes back" {
+  with_team(team => {
+    _ = team.set_quota(team.root, 100)
+    var files = List<Int>()
+    for name in ["a", "b", "c"] {
+      file = team.file(team.root, name, 100)
+      expect team.trash(file).status() == 204
+      files.push(file)
+    }
+
+    expect texts(team.get("/trash"), "items", "bytes") == ["100", "100", "100"]
+    expect team.usages([team.root]) == [0]
+    expect team.restore(files[0]).status() == 200
+    expect is_conflict(team.restore(files[1]), "over_quota")
+    expect team.get("/trash").int_at("items.size") == 2
   })
 }
 
