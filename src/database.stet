@@ -1,7 +1,14 @@
 // The tables, and the rules that the database keeps whichever route writes to them.
+//
+// The steps below are in the order of their release. What's in force today is:
+// - The tables, constraints and db_rules that are written out here. A comment says so where a later
+//   step drops a part of one.
+// - All of triggers.stet, which has the checks on entries that read other rows.
+// - None of the checks in history.stet, which were replaced. Its top says what's left of them.
 import server/db
 import server/db_rules
 import server/idempotency_sql
+import ./history
 import ./triggers
 
 pub type Migrations {}
@@ -41,9 +48,11 @@ pub Migrations is db.Schema {
       "exists (select 1 from membership where team_id = team.id and role = 'owner')",
       message: "a team has to keep an owner",
     ),
-    // No index of live entries begins with team_id. If one did, Postgres would use it to scan the
-    // whole of a team that has grown since its statistics were gathered, at each step of a walk.
     // target_id has no foreign key, since a shortcut outlives a target that's purged.
+    //
+    // Three things here are no longer as written. parent_is_a_folder replaces the foreign key on
+    // parent_id, and `triggers.changed_targets` replaces shortcuts_never_loop. renew_indexes makes
+    // one_name_per_folder again, and entry_by_target and entry_in_trash under new names.
     db.step(
       "create_entry",
       """
@@ -79,27 +88,8 @@ pub Migrations is db.Schema {
           add foreign key (root_id, id) references entry (id, team_id) deferrable initially deferred
         """,
     ),
-    db_rules.always(
-      "usage_adds_up",
-      "entry",
-      """
-        kind <> 'folder' or bytes = (
-          select coalesce(sum(child.bytes), 0) from entry child
-          where child.team_id = entry.team_id and child.parent_id = entry.id)
-        """,
-    ),
-    db_rules.on_update(
-      "never_inside_itself",
-      "entry",
-      """
-        new.parent_id is not distinct from old.parent_id or not exists (
-          with recursive above (id) as (
-            select new.parent_id
-            union
-            select (select parent_id from entry where entry.id = above.id) from above)
-          select 1 from above where above.id = new.id)
-        """,
-    ),
+    history.usage_adds_up,
+    history.never_inside_itself,
     // A foreign key can only compare columns, so parent_kind is one that's always 'folder'.
     db.step(
       "index_entry_with_kind",
@@ -128,14 +118,7 @@ pub Migrations is db.Schema {
       "drop_plain_parent_key",
       "alter table entry drop constraint entry_parent_id_team_id_fkey",
     ),
-    db_rules.on_update(
-      "identity_is_fixed",
-      "entry",
-      """
-        new.id = old.id and new.team_id = old.team_id and new.kind = old.kind
-          and new.target_id is not distinct from old.target_id
-        """,
-    ),
+    history.identity_is_fixed,
     db_rules.on_update(
       "root_stays",
       "entry",
@@ -153,7 +136,7 @@ pub Migrations is db.Schema {
     // a whole team to add up each one. This has it expect ten children.
     db.step("expect_small_folders", "alter table entry alter parent_id set (n_distinct = -0.1)"),
     triggers.depth,
-    triggers.trash,
+    history.trash,
     // Each team numbers its own entries (store.stet), and the sequence is left with the ids below
     // all of those, for roots. An older build would give a shortcut a lower id than its target's.
     db.step(
@@ -168,10 +151,10 @@ pub Migrations is db.Schema {
     db_rules.on_update("ids_are_never_reused", "team", "new.ids_used >= old.ids_used"),
     triggers.loops,
     db_rules.drop("never_inside_itself"),
-    triggers.usage,
+    history.usage,
     db_rules.drop("usage_adds_up"),
     triggers.restoring_parts,
-    triggers.purging_parts,
+    history.purging_parts,
     // A target may change, and be newer than its shortcut. The trigger keeps out loops instead.
     triggers.changed_targets,
     db_rules.on_update(
@@ -208,8 +191,8 @@ pub Migrations is db.Schema {
         """,
     ),
     triggers.usage_gaps,
-    // For the report of broken shortcuts. No walk names this kind, so none can use it to scan a
-    // team.
+    // For the report of broken shortcuts. A walk could use an index that begins with team_id to
+    // scan a whole team at each step. None names this kind, so none can use this one.
     db.step(
       "index_shortcuts_in_order",
       """

@@ -1,6 +1,10 @@
-// What holds of a tree as it changes. Nothing calls this code, and `stet prove` proves it. A proof
-// can't see what a statement does, so each law starts from what triggers.stet has the database
-// check.
+// What holds of a tree as it changes. Nothing calls this code, and `stet prove` proves it.
+//
+// A proof can't see what a statement does, so each law starts from what it assumes of a change.
+// - The database checks (triggers.stet) that a tree stays within its limits, that nothing in the
+//   trash moves except by a restore, and that a transaction restores at most one item or part.
+// - It's only tested that a restore or a purge touches just the branch that was asked for, that a
+//   new target is all that its change saves, and that the hops behind a shortcut are counted right.
 part of tree
 
 // ## The limits
@@ -143,8 +147,9 @@ spec fn stays_put(before: Excerpt, after: Excerpt, id: Int) -> Bool {
     and now.trashed_at == was.trashed_at
 }
 
-// Any change that the database allows. It may add entries, do anything to live ones, and restore or
-// purge the one item or part that it names.
+// Any change that the server is meant to make. It may add entries, do anything to live ones, and
+// restore or purge the one item or part that it names. The database allows more than this, since it
+// doesn't know which was named, and would let a purge delete several items.
 spec fn is_allowed(before: Excerpt, after: Excerpt, named_id: Int) -> Bool {
   every id: Int {
     if before.entries.has(id) {

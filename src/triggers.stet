@@ -1,15 +1,33 @@
-// Rules about the shape of a tree, which the database checks whoever writes. These are migrations,
-// so don't edit one that has been released.
+// The checks on entries that read other rows, which the database makes whoever writes. Each of
+// these steps is in force, and no function is defined twice here. They've been released, so don't
+// edit one. To change a check, add a step that replaces it, and move the old step to history.stet.
 //
-// They aren't db_rules, because those are checked a row at a time, and one that reads other rows
+//   Function                  Defined in       Runs
+//   check_new_shortcuts       new_shortcuts    after an insert
+//   note_new_shortcuts        changed_targets  after an insert
+//   check_changed_target      changed_targets  after a row's target changes
+//   check_new_depths          depth            after an insert
+//   check_moved_depth         depth            before a row gets a new parent
+//   check_not_inside_itself   loops            before a row gets a new parent
+//   check_relinking *         restoring_parts  before a row is moved, trashed or restored
+//   check_removed *           usage_gaps       after a delete
+//   note_usage_gaps           usage_gaps       after an insert, an update or a delete
+//   check_usage *             usage_gaps       at the commit, for the notes in usage_to_check
+//
+// * This took the place of an older function, so it's run by a trigger that history.stet created.
+//
+// These aren't db_rules, because those are checked a row at a time, and one that reads other rows
 // takes locks that all teams share. A large copy would then be slower, and hold up everyone. These
 // lock only the team's row. Postgres keeps the plan that it made for the first statement, however
 // small that and the table were, so they walk by `lateral`, compare sets by `except` and never
 // scan.
 import server/db
 
+// ## Shortcuts
+
 // This checks new rows, and `changed_targets` checks a target that changes. Only the copy of a
 // broken shortcut may have a target that's gone, and nothing else may come to have that id.
+// It also defines `refuse`, which every check uses.
 pub const new_shortcuts = db.step(
   "check_new_shortcuts",
   """
@@ -57,7 +75,68 @@ pub const new_shortcuts = db.step(
     """,
 )
 
-// Every entry is added or moved to a live place, and no path gets more than 100 names.
+// A live shortcut may get another target. Any loop or longer chain that results passes through it,
+// so this walks both ways from there. Shortcuts in the trash count, since they may be restored.
+pub const changed_targets = db.step(
+  "check_changed_targets",
+  """
+    create function check_changed_target() returns trigger language plpgsql
+    set enable_seqscan = off set jit = off as $$
+    declare ahead bigint[];
+    begin
+      -- A lock alone wouldn't stop a transaction whose snapshot is older than another's change.
+      update team set name = name where id = new.team_id;
+
+      if live_depth(new.id) is null then perform refuse('trash_is_sealed'); end if;
+      if not coalesce(
+        (select team_id = new.team_id and kind <> 'file' from entry where id = new.target_id), false)
+      then perform refuse('target_is_a_folder_or_shortcut'); end if;
+
+      -- The target of each shortcut on the way, so there's one for each hop.
+      ahead := array(
+        with recursive chain (id, hops) as (
+          select new.target_id, 1
+          union all
+          select (select target_id from entry where entry.id = chain.id), hops + 1 from chain
+          where id is not null and hops <= 40)
+        select id from chain where id is not null);
+      if new.id = any(ahead) then perform refuse('shortcuts_never_loop'); end if;
+
+      if exists (
+        with recursive behind (id, hops) as (
+          select new.id, cardinality(ahead)
+          union all
+          select link.id, hops + 1 from behind,
+            lateral (select id from entry where target_id = behind.id offset 0) link
+          where hops <= 40)
+        select from behind where hops > 40)
+      then perform refuse('at_most_40_hops'); end if;
+
+      return null;
+    end $$;
+
+    create trigger check_changed_target after update on entry for each row
+      when (new.target_id is distinct from old.target_id)
+      execute function check_changed_target();
+
+    -- A new shortcut lengthens a chain too, so it has to stop such a transaction in the same way.
+    create function note_new_shortcuts() returns trigger language plpgsql
+    set enable_seqscan = off set jit = off as $$
+    begin
+      update team set name = name
+      where id = any(array(select distinct team_id from added where target_id is not null));
+      return null;
+    end $$;
+
+    create trigger note_new_shortcuts after insert on entry referencing new table as added
+      for each statement execute function note_new_shortcuts()
+    """,
+)
+
+// ## Where an entry may go
+
+// Every entry is added or moved to a live place, and no path gets more than 100 names. This also
+// defines `live_depth`, which is how every check tells what's live from what's in the trash.
 pub const depth = db.step(
   "check_depth",
   """
@@ -132,46 +211,6 @@ pub const depth = db.step(
     """,
 )
 
-// Nothing leaves the trash but one branch at a time, and nothing else is ever deleted. Later steps
-// let that branch be a part of an item.
-pub const trash = db.step(
-  "check_trash",
-  """
-    -- The setting lasts until the transaction ends, and says what it has done so far.
-    create function check_relinking() returns trigger language plpgsql as $$
-    declare
-      earlier text := coalesce(current_setting('folders.relinked', true), '');
-      is_restore boolean := old.trashed_at is not null;
-    begin
-      perform from team where id = old.team_id for no key update;
-
-      if not is_restore and live_depth(old.id) is null then perform refuse('trash_is_sealed'); end if;
-      if earlier = 'restore' or (is_restore and earlier <> '') then
-        perform refuse('restore_stands_alone');
-      end if;
-
-      perform set_config('folders.relinked', case when is_restore then 'restore' else 'other' end, true);
-      return new;
-    end $$;
-
-    create trigger check_relinking before update on entry for each row
-      when (new.parent_id is distinct from old.parent_id or new.trashed_at is distinct from old.trashed_at)
-      execute function check_relinking();
-
-    -- Each deleted entry is the top of a trashed branch, or goes with its parent.
-    create function check_removed() returns trigger language plpgsql set jit = off as $$
-    begin
-      if exists (select parent_id from removed where trashed_at is null except select id from removed)
-      then perform refuse('only_trash_is_deleted'); end if;
-
-      return null;
-    end $$;
-
-    create trigger check_removed after delete on entry referencing old table as removed
-      for each statement execute function check_removed()
-    """,
-)
-
 // No folder ends up inside itself. check_new_depths sees to that for new ones.
 pub const loops = db.step(
   "check_loops",
@@ -199,60 +238,11 @@ pub const loops = db.step(
     """,
 )
 
-// Each folder's usage is the sum of its children's. A change takes several statements, so each
-// notes the folders that it touched, and they're added up at the commit. That needs no lock, since
-// two changes that each keep a sum right also do together.
-pub const usage = db.step(
-  "check_usage",
-  """
-    create unlogged table usage_to_check (id bigserial primary key, folder_ids bigint[] not null);
+// ## The trash, and usage
 
-    create function note_usage_to_check() returns trigger language plpgsql set jit = off as $$
-    declare ids bigint[];
-    begin
-      if tg_op = 'INSERT' then
-        ids := array(select id from written where kind = 'folder' union select parent_id from written);
-      else
-        ids := array(
-          select distinct unnest(array[id, parent_id]) from (
-            (select id, parent_id, bytes from written except select id, parent_id, bytes from replaced)
-            union all
-            (select id, parent_id, bytes from replaced except select id, parent_id, bytes from written)
-          ) changed);
-      end if;
-
-      if cardinality(ids) > 0 then insert into usage_to_check (folder_ids) values (ids); end if;
-      return null;
-    end $$;
-
-    -- A delete needs no note, since check_removed lets no folder outlast a child that's deleted.
-    create trigger note_added_usage after insert on entry referencing new table as written
-      for each statement execute function note_usage_to_check();
-    create trigger note_changed_usage after update on entry
-      referencing old table as replaced new table as written
-      for each statement execute function note_usage_to_check();
-
-    create function check_usage() returns trigger language plpgsql
-    set enable_seqscan = off set jit = off as $$
-    begin
-      if exists (
-        select from unnest(new.folder_ids) as noted (id),
-          lateral (select id, kind, bytes from entry where entry.id = noted.id offset 0) folder
-        where folder.kind = 'folder'
-          and folder.bytes <> (select coalesce(sum(bytes), 0) from entry where parent_id = folder.id))
-      then perform refuse('usage_adds_up'); end if;
-
-      delete from usage_to_check where id = new.id;
-      return null;
-    end $$;
-
-    create constraint trigger check_usage after insert on usage_to_check
-      deferrable initially deferred for each row execute function check_usage()
-    """,
-)
-
-// Replaces the first check of `trash`. A part may leave the trash too, but only to join a folder,
-// which check_moved_depth finds live. That counts as a restore, so it has to stand alone.
+// An item or a part moves only to join a folder, which check_moved_depth finds live. That's a
+// restore, and its transaction may move or trash nothing else. The setting `folders.relinked` lasts
+// until the transaction ends, and says what it has done so far.
 pub const restoring_parts = db.step(
   "check_restoring_parts",
   """
@@ -275,91 +265,15 @@ pub const restoring_parts = db.step(
     """,
 )
 
-// Replaces the second check of `trash`. Each deleted entry is the top of an item, goes with its
-// parent, or leaves a parent that's in the trash. That parent's usage then has to be added up.
-pub const purging_parts = db.step(
-  "check_purging_parts",
-  """
-    create or replace function check_removed() returns trigger language plpgsql
-    set enable_seqscan = off set jit = off as $$
-    declare
-      kept bigint[] := array(
-        select parent_id from removed where trashed_at is null except select id from removed);
-    begin
-      -- A lock alone wouldn't stop a transaction whose snapshot is older than the item's restore.
-      update team set name = name where id = any(array(select distinct team_id from removed));
-
-      -- A null is the parent of a root.
-      if exists (select from unnest(kept) as parent (id) where id is null or live_depth(id) is not null)
-      then perform refuse('only_trash_is_deleted'); end if;
-
-      if cardinality(kept) > 0 then insert into usage_to_check (folder_ids) values (kept); end if;
-      return null;
-    end $$
-    """,
-)
-
-// A live shortcut may get another target. Any loop or longer chain that results passes through it,
-// so this walks both ways from there. Shortcuts in the trash count, since they may be restored.
-pub const changed_targets = db.step(
-  "check_changed_targets",
-  """
-    create function check_changed_target() returns trigger language plpgsql
-    set enable_seqscan = off set jit = off as $$
-    declare ahead bigint[];
-    begin
-      -- A lock alone wouldn't stop a transaction whose snapshot is older than another's change.
-      update team set name = name where id = new.team_id;
-
-      if live_depth(new.id) is null then perform refuse('trash_is_sealed'); end if;
-      if not coalesce(
-        (select team_id = new.team_id and kind <> 'file' from entry where id = new.target_id), false)
-      then perform refuse('target_is_a_folder_or_shortcut'); end if;
-
-      -- The target of each shortcut on the way, so there's one for each hop.
-      ahead := array(
-        with recursive chain (id, hops) as (
-          select new.target_id, 1
-          union all
-          select (select target_id from entry where entry.id = chain.id), hops + 1 from chain
-          where id is not null and hops <= 40)
-        select id from chain where id is not null);
-      if new.id = any(ahead) then perform refuse('shortcuts_never_loop'); end if;
-
-      if exists (
-        with recursive behind (id, hops) as (
-          select new.id, cardinality(ahead)
-          union all
-          select link.id, hops + 1 from behind,
-            lateral (select id from entry where target_id = behind.id offset 0) link
-          where hops <= 40)
-        select from behind where hops > 40)
-      then perform refuse('at_most_40_hops'); end if;
-
-      return null;
-    end $$;
-
-    create trigger check_changed_target after update on entry for each row
-      when (new.target_id is distinct from old.target_id)
-      execute function check_changed_target();
-
-    -- A new shortcut lengthens a chain too, so it has to stop such a transaction in the same way.
-    create function note_new_shortcuts() returns trigger language plpgsql
-    set enable_seqscan = off set jit = off as $$
-    begin
-      update team set name = name
-      where id = any(array(select distinct team_id from added where target_id is not null));
-      return null;
-    end $$;
-
-    create trigger note_new_shortcuts after insert on entry referencing new table as added
-      for each statement execute function note_new_shortcuts()
-    """,
-)
-
-// Replaces `usage`, which read all the children of each folder that a change touched. A folder's
-// gap is its usage less the sum of its children's, and is 0 between transactions. So each statement
-// notes what it adds to each gap, and only a folder whose notes don't cancel out is added up.
+// This drops what it replaces, and then defines two checks.
+//
+// Each folder's usage is the sum of its children's. A folder's gap is its usage less that sum, and
+// is 0 between transactions. A change takes several statements, so each notes what it adds to each
+// gap, and at the commit only a folder whose notes don't cancel out is added up. That needs no
+// lock, since two changes that each keep a sum right also do together.
+//
+// Only what's in the trash is deleted. Each deleted entry is the top of an item, goes with its
+// parent, or leaves a parent that's in the trash. Nothing limits a delete to one item or part.
 pub const usage_gaps = db.step(
   "check_usage_gaps",
   """
