@@ -7,8 +7,8 @@ import server/row_ids { Id }
 import server/verbs { Verbs }
 import ./access { Admin, Entries, Login, Member }
 import ./names { Name }
+import ./pages { Paging }
 import ./store { NewEntry }
-import ./teams { Paging }
 import ./tree { ByteCount, Entry, Kind, Place }
 
 pub fn add_routes(edit router: http.Router<Login>) {

@@ -15,6 +15,7 @@ import ./branches
 import ./database
 import ./entries
 import ./reports
+import ./search
 import ./shortcuts
 import ./teams
 import ./trash
@@ -27,6 +28,7 @@ fn add_routes(edit router: http.Router<Login>) {
   branches.add_routes(edit router)
   shortcuts.add_routes(edit router)
   trash.add_routes(edit router)
+  search.add_routes(edit router)
   reports.add_routes(edit router)
   router.health("/healthz", () => true)
 }

@@ -6,10 +6,10 @@ import server/http
 import server/verbs { Verbs }
 import ./access { Login, Member, Owner }
 import ./entries { View }
+import ./pages { Draft, Found, Paging }
 import ./quotas
 import ./store
 import ./survey { Links, Survey }
-import ./teams { Paging }
 import ./tree { Entry, Excerpt, Place }
 
 pub fn add_routes(edit router: http.Router<Login>) {
@@ -71,8 +71,6 @@ type Reason = trashed | purged
 // `dead_end_id` is the first entry on its way that isn't live, which may be another shortcut.
 data Broken is Json { shortcut: View, dead_end_id: Int, reason: Reason }
 
-data Found is Row { id: Int }
-
 // The live shortcuts that lead, in any number of hops, to something that isn't live. This uses
 // `except` and `intersect`, since Postgres might make a nested loop of a join between the two sets.
 fn all_broken(member: Member, root: Place) -> sql.Rows<Found> {
@@ -88,41 +86,36 @@ fn all_broken(member: Member, root: Place) -> sql.Rows<Found> {
     """
 }
 
-const max_batch = 5_000
 const max_trashed_seen = 5_000
 
-// At least the broken shortcuts of one page and the next one after it. This takes the team's
-// shortcuts in order from where the page starts, so all the pages together read each about once.
-// But if very many are in the trash, it's quicker to walk the live tree, which leaves those out.
-fn broken_for_page(edit tx: Tx, member: Member, wanted: PageRequest) -> sql.Rows<Found> {
-  var survey = Survey(), broken = List<Int>(), trashed_seen = 0
-  var next = PageRequest { after: wanted.after, limit: wanted.limit + 1 }
+// This takes the team's shortcuts in order from where the page starts, so all the pages together
+// read each about once. But if very many are in the trash, it's quicker to walk the live tree,
+// which leaves those out.
+fn page_of_broken(edit tx: Tx, member: Member, wanted: PageRequest) -> Page<Int> {
+  var draft = Draft(wanted), survey = Survey(), after = wanted.after, trashed_seen = 0
   while trashed_seen < max_trashed_seen {
+    next = PageRequest { after, limit: draft.next_batch_size() }
     batch = tx.page<Links>(store.all_shortcuts(member), "id", next)
     store.add_to_survey(edit tx, member, edit survey, batch.items)
     for shortcut in batch.items {
       match survey.state_of(shortcut.id) {
-        :broken => broken.push(shortcut.id)
+        :broken => draft.pick(shortcut.id)
         :not_live => trashed_seen += 1
         :sound => {}
       }
     }
 
-    if broken.size > wanted.limit or batch.next is none {
-      return "select id from {member.entries()} where id = any({broken})"
-    }
-
-    next = PageRequest { after: batch.next, limit: min(2 * next.limit, max_batch) }
+    if draft.is_full() or batch.next is none { return draft.finish(edit tx) }
+    after = batch.next
   }
 
-  all_broken(member, store.find_root(edit tx, member))
+  pages.of_ids(edit tx, all_broken(member, store.find_root(edit tx, member)), wanted)
 }
 
 fn list_broken_shortcuts(owner: Owner, edit tx: Tx, paging: Paging) -> Page<Broken> {
-  member = owner.member
-  page = tx.page<Found>(broken_for_page(edit tx, member, paging.page()), "id", paging.page())
-  excerpt = store.around(edit tx, member, page.items.map(found => found.id))
-  Page { items: page.items.map(found => diagnose(excerpt, found.id)), next: page.next }
+  page = page_of_broken(edit tx, owner.member, paging.page())
+  excerpt = store.around(edit tx, owner.member, page.items)
+  Page { items: page.items.map(id => diagnose(excerpt, id)), next: page.next }
 }
 
 fn diagnose(excerpt: Excerpt, id: Int) -> Broken {

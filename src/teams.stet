@@ -4,12 +4,12 @@ import json { Json }
 import sql { Row }
 import server/db { Page, Tx }
 import server/http { Created, SignedIn }
-import server/owned
 import server/row
 import server/row_ids { Id }
 import server/verbs { Verbs }
 import ./access { Login, Member, Owner, Role, Teams }
 import ./accounts { AccountName }
+import ./pages { Paging }
 import ./store
 
 pub fn add_routes(edit router: http.Router<Login>) {
@@ -19,9 +19,6 @@ pub fn add_routes(edit router: http.Router<Login>) {
   router.change("PUT /teams/:team/members/:account", set_role)
   router.change("DELETE /teams/:team/members/:account", remove_member)
 }
-
-// Reads a list's `after` and `limit` from the query string.
-pub type Paging = owned.Wanted<100>
 
 const max_teams_created = 100
 

@@ -1,4 +1,4 @@
-// The routes for the trash.
+// The routes for the trash, apart from its search, which is in search.stet.
 //
 // Trashing a branch cuts its top off from its parent, and restoring it joins that one entry on
 // again. So whatever was trashed from inside it earlier is no longer part of it, and doesn't come
@@ -6,7 +6,7 @@
 // purged in the same way as an item, and its bytes also leave the folders that stay behind.
 import json { Json }
 import sql { Row }
-import server/db { Page, PageRequest, Tx }
+import server/db { Page, Tx }
 import server/http
 import server/row
 import server/row_ids { Id }
@@ -14,19 +14,14 @@ import server/verbs { Verbs }
 import ./access { Admin, Entries, Login, Member }
 import ./branches { Destination }
 import ./entries { View }
-import ./names { Name }
+import ./pages { Paging }
 import ./store
-import ./teams { Paging }
 import ./tree { Entry, Kind }
 
 pub fn add_routes(edit router: http.Router<Login>) {
   router.change("POST /teams/:team/entries/:id/trash", trash)
   router.query("GET /teams/:team/trash", list_trash)
   router.query("GET /teams/:team/trash/:id/children", list_children)
-  router.with(http.Options { cpu: 1s }, group => {
-    group.query("GET /teams/:team/trash/search", search)
-  })
-
   router.change("POST /teams/:team/trash/:id/restore", restore)
   router.with(
     branches.rewrites_a_branch,
@@ -35,7 +30,7 @@ pub fn add_routes(edit router: http.Router<Login>) {
 }
 
 // An item or a part, as a client sees it. `bytes` is what a restore would bring back.
-data TrashView is Json, Row {
+pub data TrashView is Json, Row {
   id: Id<Entries>,
   item_id: Int,
   kind: Kind,
@@ -47,7 +42,7 @@ data TrashView is Json, Row {
 }
 
 // Shows an entry of this item.
-fn TrashView.of_entry(self, entry: Entry, path_in_item: Str) -> TrashView {
+pub fn TrashView.of_entry(self, entry: Entry, path_in_item: Str) -> TrashView {
   TrashView {
     ..self,
     id: Id<Entries>(entry.id),
@@ -64,6 +59,11 @@ fn items(member: Member) -> sql.Rows<TrashView> {
     select *, id as item_id from {member.entries()}
     where trashed_at is not null and trashed_by is not null and old_path is not null
     """
+}
+
+pub fn find_items(edit tx: Tx, member: Member, ids: [Int]) -> Map<Int, TrashView> {
+  found = tx.all<TrashView>("select * from {items(member)} item where id = any({ids})")
+  Map.of(found, item => (item.item_id, item))
 }
 
 fn trash(member: Member, edit tx: Tx, id: Int) {
@@ -85,69 +85,6 @@ fn list_children(member: Member, edit tx: Tx, id: Int, paging: Paging) -> Page<T
   (page, path) = (entries.children(edit tx, member, id, paging), folder.path_in_item())
   Page {
     items: page.items.map(child => item.of_entry(child, "{path}/{child.name}")),
-    next: page.next,
-  }
-}
-
-data Search is http.Query { name: Name }
-data Found is Row { id: Int }
-data Named is Row { id: Int, name: Text, name_key: Text }
-
-// Postgres takes time for a text's length times a name's, so it only looks for this much of one.
-const start_bytes = 16
-const batch_size = 2_000
-
-// This walks down from every item, so it reads all of the trash and nothing that's live.
-fn keys_with(member: Member, start: Str) -> sql.Rows<Found> {
-  """
-    with recursive trashed as (
-      select id, kind, name_key from {member.entries()} where trashed_at is not null
-      union all
-      select child.id, child.kind, child.name_key from trashed,
-        lateral (select * from {member.entries()} where entry.parent_id = trashed.id offset 0) child
-      where trashed.kind = 'folder')
-    select id from trashed where strpos(name_key, {start}) > 0
-    """
-}
-
-// At least the matches of one page and the next one after it.
-fn matches_for_page(
-  edit tx: Tx,
-  member: Member,
-  text: Str,
-  wanted: PageRequest,
-) -> sql.Rows<Found> {
-  key = names.key(text)
-  all_the_rest = PageRequest { after: wanted.after, limit: store.max_entries }
-  candidates = tx.page<Found>(keys_with(member, key.first_bytes(start_bytes)), "id", all_the_rest)
-
-  var matches = List<Int>()
-  for ids in candidates.items.map(found => found.id).chunks(batch_size) {
-    for named in tx.all<Named>("select * from {member.entries()} where id = any({ids})") {
-      if names.has_match(named.name, named.name_key, key) { matches.push(named.id) }
-    }
-
-    if matches.size > wanted.limit { break }
-  }
-
-  "select id from {member.entries()} where id = any({matches})"
-}
-
-// Paths are worked out only for the page, since each can take 25 KB.
-fn search(member: Member, edit tx: Tx, wanted: Search, paging: Paging) -> Page<TrashView> {
-  matches = matches_for_page(edit tx, member, wanted.name, paging.page())
-  page = tx.page<Found>(matches, "id", paging.page())
-  excerpt = store.enclosing(edit tx, member, page.items.map(found => found.id))
-  places = page.items.map(
-    found => excerpt.locate_in_trash(found.id) else panic("the query only finds trashed entries")
-  )
-  item_ids = places.map(place => place.item_id())
-  tops = tx.all<TrashView>("select * from {items(member)} item where id = any({item_ids})")
-  by_id = Map.of(tops, item => (item.item_id, item))
-  Page {
-    items: places.map(
-      place => by_id[place.item_id()].of_entry(place.entry(), place.path_in_item())
-    ),
     next: page.next,
   }
 }
