@@ -9,7 +9,7 @@ import ./access { Admin, Entries, Login, Member }
 import ./names { Name }
 import ./pages { Paging }
 import ./store { NewEntry }
-import ./tree { ByteCount, Entry, Kind, Place }
+import ./tree { ByteCount, Entry, Excerpt, Kind, Place }
 
 pub fn add_routes(edit router: http.Router<Login>) {
   router.change("POST /teams/:team/folders", add_folder)
@@ -49,6 +49,11 @@ pub fn View.at(entry: Entry, path: Str) -> View {
 }
 
 pub fn View.of(place: Place) -> View { View.at(place.entry(), place.path()) }
+
+// Shows an entry that a report has found to be live.
+pub fn View.of_live(excerpt: Excerpt, id: Int) -> View {
+  View.of(excerpt.locate(id) else panic("the query only finds live entries"))
+}
 
 data NewFolder is Json { parent_id: Int, name: Name }
 

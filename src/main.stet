@@ -12,14 +12,15 @@ import server/http
 import ./access { Login }
 import ./accounts
 import ./branches
+import ./broken_shortcuts
 import ./database
 import ./entries
-import ./reports
 import ./search
 import ./shortcuts
 import ./teams
 import ./trash
 import ./turns
+import ./usage_report
 
 fn add_routes(edit router: http.Router<Login>) {
   accounts.add_routes(edit router)
@@ -29,7 +30,8 @@ fn add_routes(edit router: http.Router<Login>) {
   shortcuts.add_routes(edit router)
   trash.add_routes(edit router)
   search.add_routes(edit router)
-  reports.add_routes(edit router)
+  usage_report.add_routes(edit router)
+  broken_shortcuts.add_routes(edit router)
   router.health("/healthz", () => true)
 }
 

@@ -8,7 +8,6 @@ import ./access { Admin, Member }
 import ./copies { Outline }
 import ./names { Name }
 import ./quotas
-import ./survey { Links, Survey }
 import ./tree { Arrival, ByteCount, Entry, Excerpt, Kind, Place, TrashPlace, max_depth, max_hops }
 
 // ## Reading
@@ -39,21 +38,6 @@ pub fn enclosing(edit tx: Tx, member: Member, ids: [Int]) -> Excerpt {
         lateral (select * from {member.entries()} where entry.id = found.parent_id offset 0) next)
     select * from found
     """))
-}
-
-pub fn all_shortcuts(member: Member) -> sql.Rows<Links> {
-  "select *, trashed_at is not null as is_trashed from {member.entries()} where kind = 'shortcut'"
-}
-
-// Adds these entries to a survey, with all that encloses them or that they lead to. It loads a step
-// at a time, so as to leave out what the survey already has.
-pub fn add_to_survey(edit tx: Tx, member: Member, edit survey: Survey, added: [Links]) {
-  var missing = survey.add(added)
-  while not missing.is_empty() {
-    missing = survey.add(tx.all<Links>("""
-      select *, trashed_at is not null as is_trashed from {member.entries()} where id = any({missing})
-      """))
-  }
 }
 
 fn not_live(id: Int) -> error.Error { error.not_found("there's no live entry {id}") }
