@@ -6,6 +6,7 @@ import server/http { Created }
 import server/verbs { Verbs }
 import ./access { Login, Member }
 import ./entries { View }
+import ./lookups
 import ./names { Name }
 import ./store
 
@@ -28,18 +29,18 @@ pub fn is_root() -> error.Error {
 
 // What's left out stays as it is, so this also renames.
 fn move(member: Member, edit tx: Tx, id: Int, to: Destination) -> View {
-  source = store.find(edit tx, member, id)
+  source = lookups.find(edit tx, member, id)
   parent_id = source.entry().parent_id else fail is_root()
-  folder = store.find_folder(edit tx, member, to.parent_id else parent_id)
+  folder = lookups.find_folder(edit tx, member, to.parent_id else parent_id)
   store.move(edit tx, member, source, folder, to.name else source.entry().name)
   entries.show(member, edit tx, id)
 }
 
 // By default the copy goes beside the original, and gets a number if its name is taken.
 fn copy_branch(member: Member, edit tx: Tx, id: Int, to: Destination) -> Created<View> {
-  source = store.find(edit tx, member, id)
+  source = lookups.find(edit tx, member, id)
   parent_id = source.entry().parent_id else fail is_root()
-  folder = store.find_folder(edit tx, member, to.parent_id else parent_id)
-  name = to.name else store.free_name(edit tx, member, folder, source.entry())
+  folder = lookups.find_folder(edit tx, member, to.parent_id else parent_id)
+  name = to.name else lookups.free_name(edit tx, member, folder, source.entry())
   Created(View.of(store.copy_branch(edit tx, member, source, folder, name)))
 }

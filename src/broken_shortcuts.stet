@@ -14,9 +14,10 @@ import server/http
 import server/verbs { Verbs }
 import ./access { Login, Member, Owner }
 import ./entries { View }
+import ./lookups
 import ./pages { Draft, Found, Paging }
-import ./store
 import ./tree { Excerpt, Place }
+import ./walks
 
 pub fn add_routes(edit router: http.Router<Login>) {
   // The chains of one page's shortcuts may pass through all of a team's entries.
@@ -33,7 +34,7 @@ data Broken is Json { shortcut: View, dead_end_id: Int, reason: Reason }
 
 fn list_broken_shortcuts(owner: Owner, edit tx: Tx, paging: Paging) -> Page<Broken> {
   page = page_of_broken(edit tx, owner.member, paging.page())
-  excerpt = store.around(edit tx, owner.member, page.items)
+  excerpt = walks.around(edit tx, owner.member, page.items)
   Page { items: page.items.map(id => diagnose(excerpt, id)), next: page.next }
 }
 
@@ -70,7 +71,7 @@ fn page_of_broken(edit tx: Tx, member: Member, wanted: PageRequest) -> Page<Int>
     after = batch.next
   }
 
-  pages.of_ids(edit tx, all_broken(member, store.find_root(edit tx, member)), wanted)
+  pages.of_ids(edit tx, all_broken(member, lookups.find_root(edit tx, member)), wanted)
 }
 
 fn all_shortcuts(member: Member) -> sql.Rows<Links> {
@@ -82,7 +83,7 @@ fn all_shortcuts(member: Member) -> sql.Rows<Links> {
 fn all_broken(member: Member, root: Place) -> sql.Rows<Found> {
   """
     with recursive live as (
-      select id, target_id from {store.branch(member, root.id())} branch where kind <> 'file'),
+      select id, target_id from {walks.branch(member, root.id())} branch where kind <> 'file'),
     nowhere (id) as (
       (select target_id from live where target_id is not null except select id from live)
       union

@@ -137,7 +137,7 @@ pub Migrations is db.Schema {
     db.step("expect_small_folders", "alter table entry alter parent_id set (n_distinct = -0.1)"),
     triggers.depth,
     history.trash,
-    // Each team numbers its own entries (store.stet), and the sequence is left with the ids below
+    // Each team numbers its own entries (ids.stet), and the sequence is left with the ids below
     // all of those, for roots. An older build would give a shortcut a lower id than its target's.
     db.step(
       "number_entries_by_team",

@@ -6,6 +6,7 @@ import server/http { Created }
 import server/row_ids { Id }
 import server/verbs { Verbs }
 import ./access { Admin, Entries, Login, Member }
+import ./lookups
 import ./names { Name }
 import ./pages { Paging }
 import ./store { NewEntry }
@@ -70,7 +71,7 @@ fn add_file(member: Member, edit tx: Tx, new: NewFile) -> Created<View> {
 }
 
 pub fn show(member: Member, edit tx: Tx, id: Int) -> View {
-  View.of(store.find(edit tx, member, id))
+  View.of(lookups.find(edit tx, member, id))
 }
 
 data Child is Row { entry: Entry, name_key: Text }
@@ -83,7 +84,7 @@ pub fn children(edit tx: Tx, member: Member, folder_id: Int, paging: Paging) -> 
 }
 
 fn list_children(member: Member, edit tx: Tx, id: Int, paging: Paging) -> Page<View> {
-  folder = store.find_folder(edit tx, member, id)
+  folder = lookups.find_folder(edit tx, member, id)
   page = children(edit tx, member, folder.id(), paging)
   Page {
     items: page.items.map(child => View.at(child, folder.path_of_child(child.name))),
@@ -94,7 +95,7 @@ fn list_children(member: Member, edit tx: Tx, id: Int, paging: Paging) -> Page<V
 data NewSize is Json { size: ByteCount }
 
 fn resize(member: Member, edit tx: Tx, id: Int, new: NewSize) -> View {
-  file = store.find(edit tx, member, id)
+  file = lookups.find(edit tx, member, id)
   store.resize(edit tx, member, file, new.size)
   show(member, edit tx, id)
 }
@@ -110,7 +111,7 @@ fn remove_quota(admin: Admin, edit tx: Tx, id: Int) -> View {
 }
 
 fn change_quota(admin: Admin, edit tx: Tx, id: Int, quota: ByteCount?) -> View {
-  folder = store.find_folder(edit tx, admin.member, id)
+  folder = lookups.find_folder(edit tx, admin.member, id)
   store.set_quota(edit tx, admin, folder, quota)
   show(admin.member, edit tx, folder.id())
 }

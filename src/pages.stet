@@ -7,7 +7,7 @@
 import sql { Row }
 import server/db { Page, PageRequest, Tx }
 import server/owned
-import ./store
+import ./tree { max_entries }
 
 // Reads a list's `after` and `limit` from the query string.
 pub type Paging = owned.Wanted<100>
@@ -21,7 +21,7 @@ pub fn of_ids(edit tx: Tx, rows: sql.Rows<Found>, wanted: PageRequest) -> Page<I
 
 // Every id from where a page starts, in order. The rows are a team's, so this limit cuts off none.
 pub fn all_ids_after(edit tx: Tx, rows: sql.Rows<Found>, after: Text?) -> List<Int> {
-  of_ids(edit tx, rows, PageRequest { after, limit: store.max_entries }).items
+  of_ids(edit tx, rows, PageRequest { after, limit: max_entries }).items
 }
 
 const max_batch_size = 5_000

@@ -7,8 +7,8 @@ import server/verbs { Verbs }
 import ./access { Login, Member }
 import ./names { Name }
 import ./pages { Draft, Found, Paging }
-import ./store
 import ./trash { TrashView }
+import ./walks
 
 pub fn add_routes(edit router: http.Router<Login>) {
   router.with(http.Options { cpu: 1s }, group => {
@@ -21,7 +21,7 @@ data Search is http.Query { name: Name }
 // Paths are worked out only for the page, since each can take 25 KB.
 fn search(member: Member, edit tx: Tx, wanted: Search, paging: Paging) -> Page<TrashView> {
   page = page_of_matches(edit tx, member, names.key(wanted.name), paging.page())
-  excerpt = store.enclosing(edit tx, member, page.items)
+  excerpt = walks.enclosing(edit tx, member, page.items)
   places = page.items.map(
     id => excerpt.locate_in_trash(id) else panic("the query only finds trashed entries")
   )

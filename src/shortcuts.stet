@@ -6,6 +6,7 @@ import server/http { Created }
 import server/verbs { Verbs }
 import ./access { Login, Member }
 import ./entries { View }
+import ./lookups
 import ./names { Name }
 import ./store { NewEntry }
 import ./tree { max_depth, max_hops }
@@ -20,8 +21,8 @@ data NewShortcut is Json { parent_id: Int, name: Name, target_id: Int }
 
 // Nothing leads to a new shortcut, so it can't close a loop, and its own chain is the only new one.
 fn add_shortcut(member: Member, edit tx: Tx, new: NewShortcut) -> Created<View> {
-  target = store.follow(edit tx, member, new.target_id)
-  store.check_is_folder(target.place.entry())
+  target = lookups.follow(edit tx, member, new.target_id)
+  lookups.check_is_folder(target.place.entry())
   if target.hops >= max_hops { fail store.too_many_hops() }
 
   shortcut = NewEntry { kind: :shortcut, name: new.name, target_id: new.target_id }
@@ -31,7 +32,7 @@ fn add_shortcut(member: Member, edit tx: Tx, new: NewShortcut) -> Created<View> 
 data NewTarget is Json { target_id: Int }
 
 fn set_target(member: Member, edit tx: Tx, id: Int, new: NewTarget) -> View {
-  shortcut = store.find(edit tx, member, id)
+  shortcut = lookups.find(edit tx, member, id)
   store.set_target(edit tx, member, shortcut, new.target_id)
   entries.show(member, edit tx, id)
 }
@@ -46,11 +47,11 @@ fn resolve(member: Member, edit tx: Tx, lookup: Lookup) -> View {
     fail error.bad_request("a path may have at most {max_depth} names")
   }
 
-  var place = store.find_root(edit tx, member)
+  var place = lookups.find_root(edit tx, member)
   for index, name in steps {
-    child = store.child_named(edit tx, member, place, name)
+    child = lookups.child_named(edit tx, member, place, name)
       else fail error.not_found("name {index + 1} of the path wasn't found")
-    place = store.follow(edit tx, member, child.id).place
+    place = lookups.follow(edit tx, member, child.id).place
   }
 
   View.of(place)

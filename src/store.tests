@@ -1,44 +1,15 @@
-// How entries get their ids, and that old rows still work. The rest of the store is tested through
-// each module's routes.
+// That old rows still work. The rest of the store is tested through each module's routes.
 import keys
+import sql
 import server/db { Schema }
 import server/scenarios
 import server/test_db
 import ./database
-import ./helpers {
-  Team, execute_plainly, is_conflict, new_team, operator, test_keys, texts, with_team, with_token,
-}
+import ./helpers { Team, is_conflict, new_team, operator, test_keys, texts, with_token }
 import ./main
 
 with scenarios
 with Keys, keys.KeyChecks = test_keys()
-
-test "a team's ids follow on from each other, whatever it purges and other teams add" {
-  with_team(team => {
-    other = new_team(team.client)
-    first = team.folder(team.root, "a")
-    _ = other.copy_to(other.folder(other.root, "a"), other.root)
-    expect team.file(first, "b", 1) == first + 1
-    expect team.copy_to(first, team.root).int_at("id") == first + 2
-
-    _ = team.trash(first + 2)
-    expect team.delete("/trash/{first + 2}").status() == 204
-    expect team.shortcut(team.root, "c", first) == first + 4
-  })
-}
-
-test "a team that runs out of ids doesn't take the next team's" {
-  with_team(team => {
-    next = new_team(team.client)
-    branch = team.folder(team.root, "branch")
-    _ = team.file(branch, "a", 1)
-    execute_plainly("update team set ids_used = 999999998 where root_id = {team.root}")
-
-    expect is_conflict(team.copy_to(branch, team.root), "too_many_entries")
-    expect team.file(team.root, "last", 1) < next.file(next.root, "first", 1)
-    expect is_conflict(team.add_file(team.root, "more", 1), "too_many_entries")
-  })
-}
 
 // Its entries were numbered by the sequence, and its shortcut's target has been purged.
 const old_team: Sql = """

@@ -14,6 +14,7 @@ import server/verbs { Verbs }
 import ./access { Admin, Entries, Login, Member }
 import ./branches { Destination }
 import ./entries { View }
+import ./lookups
 import ./pages { Paging }
 import ./store
 import ./tree { Entry, Kind }
@@ -67,7 +68,7 @@ pub fn find_items(edit tx: Tx, member: Member, ids: [Int]) -> Map<Int, TrashView
 }
 
 fn trash(member: Member, edit tx: Tx, id: Int) {
-  source = store.find(edit tx, member, id)
+  source = lookups.find(edit tx, member, id)
   if source.depth() == 0 { fail branches.is_root() }
   store.trash(edit tx, member, source)
 }
@@ -77,8 +78,8 @@ fn list_trash(member: Member, edit tx: Tx, paging: Paging) -> Page<TrashView> {
 }
 
 fn list_children(member: Member, edit tx: Tx, id: Int, paging: Paging) -> Page<TrashView> {
-  folder = store.find_in_trash(edit tx, member, id)
-  store.check_is_folder(folder.entry())
+  folder = lookups.find_in_trash(edit tx, member, id)
+  lookups.check_is_folder(folder.entry())
   item = row.required(
     tx.one<TrashView>("select * from {items(member)} item where id = {folder.item_id()}")
   )
@@ -91,19 +92,19 @@ fn list_children(member: Member, edit tx: Tx, id: Int, paging: Paging) -> Page<T
 
 // If its home has no room, the branch stays in the trash. It's never put somewhere else unasked.
 fn restore(member: Member, edit tx: Tx, id: Int, to: Destination) -> View {
-  source = store.find_in_trash(edit tx, member, id)
+  source = lookups.find_in_trash(edit tx, member, id)
   folder = if to.parent_id is some(parent_id) {
-    store.find_folder(edit tx, member, parent_id)
+    lookups.find_folder(edit tx, member, parent_id)
   } else {
-    store.find_home(edit tx, member, source)
+    lookups.find_home(edit tx, member, source)
   }
 
-  name = to.name else store.free_name(edit tx, member, folder, source.entry())
+  name = to.name else lookups.free_name(edit tx, member, folder, source.entry())
   store.restore(edit tx, member, source, folder, name)
   entries.show(member, edit tx, id)
 }
 
 fn purge(admin: Admin, edit tx: Tx, id: Int) {
-  source = store.find_in_trash(edit tx, admin.member, id)
+  source = lookups.find_in_trash(edit tx, admin.member, id)
   store.purge(edit tx, admin, source)
 }

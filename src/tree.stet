@@ -1,4 +1,4 @@
-// The shape of a team's tree, as plain values. store.stet reads and writes it.
+// The shape of a team's tree, as plain values. walks.stet reads it, and store.stet writes it.
 part tree_laws
 
 import json { Json }
@@ -9,6 +9,9 @@ pub const max_depth = 100
 
 // How many shortcuts may lead one to the next.
 pub const max_hops = 40
+
+// How many entries a team may have, with its trash and without its root.
+pub const max_entries = 200_000
 
 // The largest size, usage or quota, which is the largest integer that JavaScript reads exactly.
 pub const max_bytes = (1 << 53) - 1

@@ -5,9 +5,10 @@ import server/http
 import server/verbs { Verbs }
 import ./access { Login, Owner }
 import ./entries { View }
+import ./lookups
 import ./quotas
-import ./store
 import ./tree { Entry }
+import ./walks
 
 pub fn add_routes(edit router: http.Router<Login>) {
   router.query("GET /teams/:team/entries/:id/usage", explain_usage)
@@ -28,18 +29,18 @@ data Usage is Json {
 
 fn explain_usage(owner: Owner, edit tx: Tx, id: Int, top: Top) -> Usage {
   member = owner.member
-  folder = store.find_folder(edit tx, member, id)
+  folder = lookups.find_folder(edit tx, member, id)
   children = tx.all<Entry>("""
     select * from {member.entries()} where parent_id = {folder.id()} and bytes > 0
     order by bytes desc, id limit {top.limit}
     """)
   file_ids = tx.all<Int>("""
-    select id from {store.branch(member, folder.id())} branch where kind = 'file' and bytes > 0
+    select id from {walks.branch(member, folder.id())} branch where kind = 'file' and bytes > 0
     order by bytes desc, id limit {top.limit}
     """)
 
   tightest = quotas.tightest(folder.lineage)
-  excerpt = store.around(edit tx, member, file_ids + [tightest.id])
+  excerpt = walks.around(edit tx, member, file_ids + [tightest.id])
   Usage {
     folder: View.of(folder),
     room: quotas.room_in(tightest),
