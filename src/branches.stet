@@ -1,5 +1,4 @@
 // The routes that act on a whole branch: an entry, and all that's beneath it.
-import error
 import json { Json }
 import server/db { Tx }
 import server/http { Created }
@@ -23,24 +22,18 @@ pub fn add_routes(edit router: http.Router<Login>) {
 // Where a branch is to go. Each route has its own choice for a part that's left out.
 pub data Destination is Json { parent_id: Int? = none, name: Name? = none }
 
-pub fn is_root() -> error.Error {
-  error.conflict("that can't be done to the root folder", code: "is_root")
-}
-
 // What's left out stays as it is, so this also renames.
 fn move(member: Member, edit tx: Tx, id: Int, to: Destination) -> View {
-  source = lookups.find(edit tx, member, id)
-  parent_id = source.entry().parent_id else fail is_root()
-  folder = lookups.find_folder(edit tx, member, to.parent_id else parent_id)
+  source = lookups.find_below_root(edit tx, member, id)
+  folder = lookups.find_folder(edit tx, member, to.parent_id else source.parent_id())
   store.move(edit tx, member, source, folder, to.name else source.entry().name)
   entries.show(member, edit tx, id)
 }
 
 // By default the copy goes beside the original, and gets a number if its name is taken.
 fn copy_branch(member: Member, edit tx: Tx, id: Int, to: Destination) -> Created<View> {
-  source = lookups.find(edit tx, member, id)
-  parent_id = source.entry().parent_id else fail is_root()
-  folder = lookups.find_folder(edit tx, member, to.parent_id else parent_id)
+  source = lookups.find_below_root(edit tx, member, id)
+  folder = lookups.find_folder(edit tx, member, to.parent_id else source.parent_id())
   name = to.name else lookups.free_name(edit tx, member, folder, source.entry())
   Created(View.of(store.copy_branch(edit tx, member, source, folder, name)))
 }

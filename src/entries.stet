@@ -95,7 +95,7 @@ fn list_children(member: Member, edit tx: Tx, id: Int, paging: Paging) -> Page<V
 data NewSize is Json { size: ByteCount }
 
 fn resize(member: Member, edit tx: Tx, id: Int, new: NewSize) -> View {
-  file = lookups.find(edit tx, member, id)
+  file = lookups.find_file(edit tx, member, id)
   store.resize(edit tx, member, file, new.size)
   show(member, edit tx, id)
 }

@@ -7,8 +7,10 @@ import server/db { Tx }
 import server/row
 import ./access { Member }
 import ./names
-import ./tree { Arrival, Entry, Place, TrashPlace, max_entries }
+import ./tree { Arrival, BelowRoot, Entry, Kind, Place, TrashPlace, max_entries }
 import ./walks
+
+// ## Live entries
 
 fn not_live(id: Int) -> error.Error { error.not_found("there's no live entry {id}") }
 
@@ -22,6 +24,32 @@ pub fn find_root(edit tx: Tx, member: Member) -> Place {
   find(edit tx, member, id)
 }
 
+pub fn find_below_root(edit tx: Tx, member: Member, id: Int) -> BelowRoot {
+  BelowRoot.of(find(edit tx, member, id))
+    else fail error.conflict("that can't be done to the root folder", code: "is_root")
+}
+
+pub fn find_file(edit tx: Tx, member: Member, id: Int) -> Place {
+  place = find(edit tx, member, id)
+  check_kind(place.entry(), :file)
+  place
+}
+
+pub fn find_shortcut(edit tx: Tx, member: Member, id: Int) -> Place {
+  place = find(edit tx, member, id)
+  check_kind(place.entry(), :shortcut)
+  place
+}
+
+fn check_kind(entry: Entry, wanted: Kind) {
+  if entry.kind == wanted { return }
+  fail match wanted {
+    :folder => error.conflict("entry {entry.id} isn't a folder", code: "not_a_folder")
+    :file => error.conflict("entry {entry.id} isn't a file", code: "not_a_file")
+    :shortcut => error.conflict("entry {entry.id} isn't a shortcut", code: "not_a_shortcut")
+  }
+}
+
 pub fn follow(edit tx: Tx, member: Member, id: Int) -> Arrival {
   match walks.around(edit tx, member, [id]).follow(id) {
     :arrives(arrival) => arrival
@@ -33,17 +61,29 @@ pub fn follow(edit tx: Tx, member: Member, id: Int) -> Arrival {
   }
 }
 
+pub fn follow_to_folder(edit tx: Tx, member: Member, id: Int) -> Arrival {
+  arrival = follow(edit tx, member, id)
+  check_kind(arrival.place.entry(), :folder)
+  arrival
+}
+
 // Wherever a request names a folder, it may name a shortcut to it.
 pub fn find_folder(edit tx: Tx, member: Member, id: Int) -> Place {
-  place = follow(edit tx, member, id).place
-  check_is_folder(place.entry())
-  place
+  follow_to_folder(edit tx, member, id).place
 }
+
+// ## The trash
 
 // Finds an item, or a part of one.
 pub fn find_in_trash(edit tx: Tx, member: Member, id: Int) -> TrashPlace {
   walks.enclosing(edit tx, member, [id]).locate_in_trash(id)
     else fail error.not_found("there's no entry {id} in the trash")
+}
+
+pub fn find_folder_in_trash(edit tx: Tx, member: Member, id: Int) -> TrashPlace {
+  place = find_in_trash(edit tx, member, id)
+  check_kind(place.entry(), :folder)
+  place
 }
 
 // The folders that enclosed an item, innermost first.
@@ -57,6 +97,8 @@ pub fn find_home(edit tx: Tx, member: Member, source: TrashPlace) -> Place {
   walks.around(edit tx, member, old_folder_ids).home_for(old_folder_ids)
     else panic("the root enclosed it, and is always live")
 }
+
+// ## Names
 
 pub fn child_named(edit tx: Tx, member: Member, folder: Place, name: Str) -> Entry? {
   tx.one<Entry>("""
@@ -85,10 +127,4 @@ pub fn free_name(edit tx: Tx, member: Member, folder: Place, entry: Entry) -> Te
   }
 
   panic("a folder has at most max_entries children")
-}
-
-pub fn check_is_folder(entry: Entry) {
-  if entry.kind is not :folder {
-    fail error.conflict("entry {entry.id} isn't a folder", code: "not_a_folder")
-  }
 }

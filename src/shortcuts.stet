@@ -9,7 +9,7 @@ import ./entries { View }
 import ./lookups
 import ./names { Name }
 import ./store { NewEntry }
-import ./tree { max_depth, max_hops }
+import ./tree { max_depth }
 
 pub fn add_routes(edit router: http.Router<Login>) {
   router.change("POST /teams/:team/shortcuts", add_shortcut)
@@ -19,12 +19,7 @@ pub fn add_routes(edit router: http.Router<Login>) {
 
 data NewShortcut is Json { parent_id: Int, name: Name, target_id: Int }
 
-// Nothing leads to a new shortcut, so it can't close a loop, and its own chain is the only new one.
 fn add_shortcut(member: Member, edit tx: Tx, new: NewShortcut) -> Created<View> {
-  target = lookups.follow(edit tx, member, new.target_id)
-  lookups.check_is_folder(target.place.entry())
-  if target.hops >= max_hops { fail store.too_many_hops() }
-
   shortcut = NewEntry { kind: :shortcut, name: new.name, target_id: new.target_id }
   Created(View.of(store.add(edit tx, member, new.parent_id, shortcut)))
 }
@@ -32,7 +27,7 @@ fn add_shortcut(member: Member, edit tx: Tx, new: NewShortcut) -> Created<View> 
 data NewTarget is Json { target_id: Int }
 
 fn set_target(member: Member, edit tx: Tx, id: Int, new: NewTarget) -> View {
-  shortcut = lookups.find(edit tx, member, id)
+  shortcut = lookups.find_shortcut(edit tx, member, id)
   store.set_target(edit tx, member, shortcut, new.target_id)
   entries.show(member, edit tx, id)
 }

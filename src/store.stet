@@ -1,46 +1,17 @@
-// Checks and saves each change to a team's tree.
-import error
+// Saves each change to a team's tree, once checks.stet allows it. Nothing else writes entries.
 import server/db { Tx }
 import ./access { Admin, Member }
+import ./checks
 import ./copies { Outline }
 import ./ids
 import ./lookups
 import ./names { Name }
-import ./quotas
-import ./tree { ByteCount, Entry, Kind, Place, TrashPlace, max_depth, max_hops }
+import ./tree { BelowRoot, ByteCount, Entry, Kind, Place, TrashPlace }
 import ./walks
-
-// ## Checks
-
-// An entry that's already in the folder may keep its name, or change the case of it.
-fn check_name_is_free(edit tx: Tx, member: Member, folder: Place, name: Str, own_id: Int? = none) {
-  if lookups.child_named(edit tx, member, folder, name) is some(other) and own_id != other.id {
-    fail error.conflict("entry {other.id} has that name in that folder", code: "name_taken")
-  }
-}
-
-// `levels` is how many are to go below the folder.
-fn check_depth(folder: Place, levels: Int) {
-  if folder.depth() + levels > max_depth {
-    fail error.conflict("a path may have at most {max_depth} names", code: "too_deep")
-  }
-}
-
-pub fn too_many_hops() -> error.Error {
-  error.conflict("a chain may have at most {max_hops} shortcuts", code: "too_many_hops")
-}
-
-// ## Writing
 
 // Every change of usage goes through here, so every enclosing quota is asked.
 fn shift_bytes(edit tx: Tx, member: Member, bytes: ByteCount, from: [Entry], to: [Entry]) {
-  shift = quotas.shift(bytes, from, to) catch full {
-    fail error.conflict(
-      "folder {full.folder_id} has room for {full.room} more bytes, and this needs {bytes}",
-      code: "over_quota",
-    )
-  }
-
+  shift = checks.bytes_fit(bytes, from, to)
   if bytes == 0 { return }
   entries = member.editable_entries()
   tx.execute("update {entries} set bytes = bytes - {bytes} where id = any({shift.losing})")
@@ -56,9 +27,10 @@ pub fn add_root(edit tx: Tx, member: Member, id: Int) {
 pub data NewEntry { kind: Kind, name: Name, bytes: ByteCount = 0, target_id: Int? = none }
 
 pub fn add(edit tx: Tx, member: Member, parent_id: Int, new: NewEntry) -> Place {
+  if new.target_id is some(target_id) { checks.first_target_fits(edit tx, member, target_id) }
   folder = lookups.find_folder(edit tx, member, parent_id)
-  check_name_is_free(edit tx, member, folder, new.name)
-  check_depth(folder, 1)
+  checks.name_is_free(edit tx, member, folder, new.name)
+  checks.depth_fits(folder, 1)
   id = ids.reserve(edit tx, member, 1)[0]
   shift_bytes(edit tx, member, new.bytes, [], folder.lineage)
   tx.execute("""
@@ -69,9 +41,7 @@ pub fn add(edit tx: Tx, member: Member, parent_id: Int, new: NewEntry) -> Place 
 }
 
 pub fn resize(edit tx: Tx, member: Member, file: Place, size: ByteCount) {
-  if file.entry().kind is not :file {
-    fail error.conflict("entry {file.id()} isn't a file", code: "not_a_file")
-  }
+  require file.entry().kind is :file
 
   // The file is the first of its own lineage, so this changes its size too.
   old_size = file.entry().bytes
@@ -83,38 +53,23 @@ pub fn resize(edit tx: Tx, member: Member, file: Place, size: ByteCount) {
 }
 
 pub fn set_target(edit tx: Tx, member: Member, shortcut: Place, target_id: Int) {
-  id = shortcut.id()
-  if shortcut.entry().kind is not :shortcut {
-    fail error.conflict("entry {id} isn't a shortcut", code: "not_a_shortcut")
-  }
+  require shortcut.entry().kind is :shortcut
 
-  _ = lookups.find_folder(edit tx, member, target_id)
-  hops_behind = walks.count_hops_behind(edit tx, member, id)
-  match walks.around(edit tx, member, [target_id]).fit_of_target(id, target_id, hops_behind) {
-    :fits => {}
-    :loops => fail error.conflict("shortcut {id} would lead back to itself", code: "too_many_hops")
-    :too_long => fail too_many_hops()
-  }
-
-  tx.must_change("update {member.editable_entries()} set target_id = {target_id} where id = {id}")
+  checks.new_target_fits(edit tx, member, shortcut, target_id)
+  tx.must_change(
+    "update {member.editable_entries()} set target_id = {target_id} where id = {shortcut.id()}"
+  )
 }
 
 pub fn set_quota(edit tx: Tx, admin: Admin, folder: Place, quota: ByteCount?) {
-  usage = folder.entry().bytes
-  if quota is some(most) and most < usage {
-    fail error.conflict("the folder already holds {usage} bytes", code: "quota_below_usage")
-  }
-
+  checks.quota_covers_usage(folder, quota)
   tx.must_change(
     "update {admin.member.editable_entries()} set quota = {quota} where id = {folder.id()}"
   )
 }
 
-pub fn move(edit tx: Tx, member: Member, source: Place, folder: Place, name: Str) {
-  if folder.is_within(source.id()) {
-    fail error.conflict("a folder can't go inside itself", code: "inside_itself")
-  }
-
+pub fn move(edit tx: Tx, member: Member, source: BelowRoot, folder: Place, name: Str) {
+  checks.not_inside_itself(source, folder)
   attach(edit tx, member, source.entry(), source.lineage[1..], folder, name)
 }
 
@@ -125,12 +80,12 @@ pub fn restore(edit tx: Tx, member: Member, source: TrashPlace, folder: Place, n
 // Puts a branch in a folder. `from` is the folders that enclose it now. In the trash those end at
 // the top of its item, so an item has none.
 fn attach(edit tx: Tx, member: Member, top: Entry, from: [Entry], folder: Place, name: Str) {
-  check_name_is_free(edit tx, member, folder, name, top.id)
+  checks.name_is_free(edit tx, member, folder, name, top.id)
 
   // Measuring a branch reads all of it, so that's only done if it gets more folders above it than
   // it has. A part had more than `from` when it was live, and it fitted then.
   if folder.lineage.size > from.size {
-    check_depth(folder, walks.count_levels(edit tx, member, top.id))
+    checks.depth_fits(folder, walks.count_levels(edit tx, member, top.id))
   }
 
   shift_bytes(edit tx, member, top.bytes, from, folder.lineage)
@@ -142,7 +97,7 @@ fn attach(edit tx: Tx, member: Member, top: Entry, from: [Entry], folder: Place,
     """)
 }
 
-pub fn trash(edit tx: Tx, member: Member, source: Place) {
+pub fn trash(edit tx: Tx, member: Member, source: BelowRoot) {
   folders = source.lineage[1..]
   shift_bytes(edit tx, member, source.entry().bytes, folders, [])
   tx.must_change("""
@@ -164,9 +119,15 @@ pub fn purge(edit tx: Tx, admin: Admin, source: TrashPlace) {
 }
 
 // The folder may be inside the branch, which is copied as it was beforehand. Quotas aren't copied.
-pub fn copy_branch(edit tx: Tx, member: Member, source: Place, folder: Place, name: Str) -> Place {
-  check_name_is_free(edit tx, member, folder, name)
-  check_depth(folder, walks.count_levels(edit tx, member, source.id()))
+pub fn copy_branch(
+  edit tx: Tx,
+  member: Member,
+  source: BelowRoot,
+  folder: Place,
+  name: Str,
+) -> Place {
+  checks.name_is_free(edit tx, member, folder, name)
+  checks.depth_fits(folder, walks.count_levels(edit tx, member, source.id()))
   originals = tx.all<Outline>(
     "select id, parent_id, target_id, bytes from {walks.branch(member, source.id())} branch order by id"
   )

@@ -68,8 +68,7 @@ pub fn find_items(edit tx: Tx, member: Member, ids: [Int]) -> Map<Int, TrashView
 }
 
 fn trash(member: Member, edit tx: Tx, id: Int) {
-  source = lookups.find(edit tx, member, id)
-  if source.depth() == 0 { fail branches.is_root() }
+  source = lookups.find_below_root(edit tx, member, id)
   store.trash(edit tx, member, source)
 }
 
@@ -78,8 +77,7 @@ fn list_trash(member: Member, edit tx: Tx, paging: Paging) -> Page<TrashView> {
 }
 
 fn list_children(member: Member, edit tx: Tx, id: Int, paging: Paging) -> Page<TrashView> {
-  folder = lookups.find_in_trash(edit tx, member, id)
-  lookups.check_is_folder(folder.entry())
+  folder = lookups.find_folder_in_trash(edit tx, member, id)
   item = row.required(
     tx.one<TrashView>("select * from {items(member)} item where id = {folder.item_id()}")
   )

@@ -39,6 +39,12 @@ pub fn Place.entry(self) -> read Entry { @lineage[0] }
 pub fn Place.id(self) -> Int { @lineage[0].id }
 pub fn Place.depth(self) -> Int { @lineage.size - 1 }
 
+pub fn Place.parent_id(self) -> Int {
+  require @depth() > 0
+
+  @lineage[1].id
+}
+
 pub fn Place.is_within(self, id: Int) -> Bool { @lineage.any(entry => entry.id == id) }
 
 pub fn Place.path(self) -> Text {
@@ -48,6 +54,9 @@ pub fn Place.path(self) -> Text {
 pub fn Place.path_of_child(self, name: Str) -> Text {
   if @depth() == 0 { "/{name}" } else { "{@path()}/{name}" }
 }
+
+// Only such an entry can be moved, copied or trashed.
+pub type BelowRoot = Place where it.depth() > 0
 
 // Where an entry is in the trash. Its lineage is the entry, then its parent, and so on up to the
 // top of its item.
