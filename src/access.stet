@@ -12,6 +12,7 @@ import server/owned
 import server/row_ids
 import server/tables
 import server/verbs
+import ./plans
 
 // ## Signing in
 
@@ -48,20 +49,13 @@ fn find_login(hash: [u8; 32]) -> auth.LookupResult<Login> {
 
 fn account_of(login: Login) -> Text { login.account }
 
-// Comes before any statement on entries, and does two jobs in one round trip.
-// - A request can wait long after it has signed in, and its token can be replaced meanwhile.
-// - A team can grow or shrink far faster than Postgres gathers statistics. After a purge it may
-//   expect a few rows, and read the whole table, or its smallest index, to find each one. For the
-//   rest of the transaction, with its triggers and foreign keys, these settings have it use the
-//   index that reads the fewest rows, however many pages that has. database.stet sees to ties.
-//   They also make planning look free, so the last stops it from planning again for every row.
-fn begin_as(user: SignedIn<Login>, edit tx: Tx) {
+// A request can wait long after it has signed in, and its token can be replaced meanwhile. The
+// planner's settings have to come before any statement on entries, and sending them with this check
+// saves a round trip.
+fn recheck_token_and_set_planner(user: SignedIn<Login>, edit tx: Tx) {
   current = tx.one<Int>("""
     select (
-      select count(set_config(setting, value, true)) from (values
-        ('enable_seqscan', 'off'), ('enable_bitmapscan', 'off'), ('jit', 'off'),
-        ('seq_page_cost', '0'), ('random_page_cost', '0'), ('cpu_operator_cost', '0'),
-        ('plan_cache_mode', 'force_generic_plan')) as wanted (setting, value))
+      select count(set_config(setting, value, true)) from ({plans.settings}) as wanted (setting, value))
     from {own_account(user)} where token_hash = {user.id.token_hash}
     """)
   if current is none { fail error.new(401, "that token has been replaced") }
@@ -106,7 +100,7 @@ fn admit_at_least(least: Role, by: SignedIn<Login>, given: InTeam, edit tx: Tx) 
   }
 
   (team, membership) = find_membership(by, given, edit tx)
-  begin_as(by, edit tx)
+  recheck_token_and_set_planner(by, edit tx)
   if Int(membership.role) < Int(least) { fail error.forbidden("this takes the role {least}") }
   Member { team, role: membership.role, account: by.id.account }
 }
@@ -191,7 +185,7 @@ pub fn is_caller_in(edit arrived: http.Arrived<Login>, team: Int) -> Bool {
 
 // Adds a team, and returns the user as its only member.
 pub fn add_team(user: SignedIn<Login>, edit tx: Tx, name: Str) -> Member {
-  begin_as(user, edit tx)
+  recheck_token_and_set_planner(user, edit tx)
   team = Teams.add_tenant(edit tx, "name = {name}")
   tx.execute(
     "insert into {Memberships.writable(team)} (account, role) values ({user.id.account}, {Role.owner})"

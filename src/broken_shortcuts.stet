@@ -78,8 +78,7 @@ fn all_shortcuts(member: Member) -> sql.Rows<Links> {
   "select *, trashed_at is not null as is_trashed from {member.entries()} where kind = 'shortcut'"
 }
 
-// The live shortcuts that lead, in any number of hops, to something that isn't live. This uses
-// `except` and `intersect`, since Postgres might make a nested loop of a join between the two sets.
+// The live shortcuts that lead, in any number of hops, to something that isn't live.
 fn all_broken(member: Member, root: Place) -> sql.Rows<Found> {
   """
     with recursive live as (

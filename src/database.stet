@@ -4,11 +4,13 @@
 // - The tables, constraints and db_rules that are written out here. A comment says so where a later
 //   step drops a part of one.
 // - All of triggers.stet, which has the checks on entries that read other rows.
+// - All of plans.stet, which has the later indexes, and says why they're as they are.
 // - None of the checks in history.stet, which were replaced. Its top says what's left of them.
 import server/db
 import server/db_rules
 import server/idempotency_sql
 import ./history
+import ./plans
 import ./triggers
 
 pub type Migrations {}
@@ -51,8 +53,9 @@ pub Migrations is db.Schema {
     // target_id has no foreign key, since a shortcut outlives a target that's purged.
     //
     // Three things here are no longer as written. parent_is_a_folder replaces the foreign key on
-    // parent_id, and `triggers.changed_targets` replaces shortcuts_never_loop. renew_indexes makes
-    // one_name_per_folder again, and entry_by_target and entry_in_trash under new names.
+    // parent_id, and `triggers.changed_targets` replaces shortcuts_never_loop.
+    // `plans.renew_indexes` makes one_name_per_folder again, and entry_by_target and entry_in_trash
+    // under new names.
     db.step(
       "create_entry",
       """
@@ -132,9 +135,7 @@ pub Migrations is db.Schema {
       "alter table team add constraint entry_count_in_range check (entry_count between 0 and 200000)",
     ),
     triggers.new_shortcuts,
-    // If a few huge folders held most rows, Postgres would expect every folder to be huge, and read
-    // a whole team to add up each one. This has it expect ten children.
-    db.step("expect_small_folders", "alter table entry alter parent_id set (n_distinct = -0.1)"),
+    plans.expect_small_folders,
     triggers.depth,
     history.trash,
     // Each team numbers its own entries (ids.stet), and the sequence is left with the ids below
@@ -164,41 +165,9 @@ pub Migrations is db.Schema {
     ),
     db_rules.drop("identity_is_fixed"),
     db.step("allow_newer_targets", "alter table entry drop constraint shortcuts_never_loop"),
-    // Like expect_small_folders, for the walk back from a target that most shortcuts share. It only
-    // takes effect when statistics are gathered, so that's done now if there are any shortcuts.
-    db.step(
-      "expect_many_targets",
-      """
-        alter table entry alter target_id set (n_distinct = -0.1);
-        do $$ begin
-          if exists (select from entry where target_id is not null) then analyze entry (target_id); end if;
-        end $$
-        """,
-    ),
-    // If statistics show only one row, as they may after a purge, all indexes look equally good,
-    // and Postgres takes the newest that it can use. It can use any that has team_id, by reading
-    // all of it. So any index but the foreign keys' has to be partial, and newer than those. Its
-    // name has to sort after entry_with_kind too, since pg_restore makes them in that order.
-    db.step(
-      "renew_indexes",
-      """
-        alter table entry drop constraint one_name_per_folder;
-        drop index entry_by_target, entry_in_trash;
-        create unique index one_name_per_folder on entry (parent_id, team_id, name_key)
-          where parent_id is not null;
-        create index shortcuts_by_target on entry (target_id, team_id) where target_id is not null;
-        create index trash_by_time on entry (team_id, trashed_at, id) where trashed_at is not null
-        """,
-    ),
+    plans.expect_many_targets,
+    plans.renew_indexes,
     triggers.usage_gaps,
-    // For the report of broken shortcuts. A walk could use an index that begins with team_id to
-    // scan a whole team at each step. None names this kind, so none can use this one.
-    db.step(
-      "index_shortcuts_in_order",
-      """
-        create index concurrently if not exists shortcuts_in_order on entry (team_id, id)
-          where kind = 'shortcut'
-        """,
-    ),
+    plans.index_shortcuts_in_order,
   ]
 }

@@ -18,9 +18,7 @@
 //
 // These aren't db_rules, because those are checked a row at a time, and one that reads other rows
 // takes locks that all teams share. A large copy would then be slower, and hold up everyone. These
-// lock only the team's row. Postgres keeps the plan that it made for the first statement, however
-// small that and the table were, so they walk by `lateral`, compare sets by `except` and never
-// scan.
+// lock only the team's row. plans.stet says why their queries are written as they are.
 import server/db
 
 // ## Shortcuts

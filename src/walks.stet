@@ -1,6 +1,5 @@
-// The queries that walk up a tree, down it, or along its shortcuts. In each, `lateral` with
-// `offset 0` makes Postgres take each step through an index, whatever it guesses about the size of
-// the team.
+// The queries that walk up a tree, down it, or along its shortcuts. plans.stet says why each takes
+// its steps by `lateral` with `offset 0`.
 import sql { Row }
 import server/db { Tx }
 import server/row
