@@ -24,22 +24,27 @@ pub fn key(name: Str) -> Text { unicode.name_key(name) }
 // Whether a name's key has the wanted one in it, with no accent directly after. A key joins an
 // accent to its letter only if Unicode has one character for both, and any other follows it.
 pub fn has_match(name: Str, name_key: Str, wanted: Str) -> Bool {
-  // The first is far quicker, and rules out all but a few names.
-  has_match_by(name_key, name_key, wanted)
-    and has_match_by(key_with_all_accents(name), name_key, wanted)
+  ends = ends_of_matches(name_key, wanted)
+  if ends.is_empty() { return false }
+
+  // A key hides one accent, since ignoring case turns U+0345 into the letter iota. Looking for that
+  // is slow, so it's only done for a name that would otherwise match.
+  with_accents = key_with_all_accents(name)
+  ends.any(end => not has_accent_at(with_accents, end))
 }
 
-// `accents` has each character of the key at the same offset, or an accent in its place.
-fn has_match_by(accents: [u8], name_key: [u8], wanted: [u8]) -> Bool {
+// Leaves out any that's followed by an accent in the key.
+fn ends_of_matches(name_key: [u8], wanted: [u8]) -> List<Int> {
+  var ends = List<Int>()
   for end in wanted.size..=name_key.size {
-    if name_key[..end].ends_with(wanted) and not has_accent_at(accents, end) { return true }
+    if name_key[..end].ends_with(wanted) and not has_accent_at(name_key, end) { ends.push(end) }
   }
 
-  false
+  ends
 }
 
-// Ignoring case turns the accent U+0345 into the letter iota. U+034F is as long, and stays an
-// accent.
+// The key, with U+034F for each U+0345. That stays an accent, and is as long as iota, so nothing
+// moves.
 fn key_with_all_accents(name: Str) -> Text { key(unicode.nfd(name).replace("\u{345}", "\u{34f}")) }
 
 fn has_accent_at(bytes: [u8], at: Int) -> Bool {
