@@ -25,11 +25,10 @@ test "broken shortcuts are listed with why, until a restore mends them" {
     _ = (team.shortcut(team.root, "sound", team.root), team.shortcut(outer, "trashed too", inner))
     expect team.get("/broken-shortcuts").int_at("items.size") == 0
 
-    _ = (team.trash(outer), team.trash(doomed), team.delete("/trash/{doomed}"))
+    _ = (team.trash(outer), team.trash_and_purge(doomed))
+    expect team.broken("shortcut.name") == ["direct", "chained", "lost", "over the stone"]
+    expect team.broken("reason") == ["trashed", "trashed", "purged", "trashed"]
     report = team.get("/broken-shortcuts")
-    expect texts(report, "items", "shortcut.name")
-      == ["direct", "chained", "lost", "over the stone"]
-    expect texts(report, "items", "reason") == ["trashed", "trashed", "purged", "trashed"]
     expect List.filled_by(4, i => report.int_at("items.{i}.dead_end_id"))
       == [inner, inner, doomed, stepping_stone]
 
@@ -38,7 +37,7 @@ test "broken shortcuts are listed with why, until a restore mends them" {
       == ["over the stone"]
 
     _ = team.restore(outer)
-    expect texts(team.get("/broken-shortcuts"), "items", "shortcut.name") == ["lost"]
+    expect team.broken("shortcut.name") == ["lost"]
   })
 }
 

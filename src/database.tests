@@ -259,7 +259,7 @@ test "a shortcut's target is a folder or a shortcut of its own team" {
   with_team(team => {
     other = new_team(team.client)
     (file, gone) = (team.file(team.root, "file", 0), team.folder(team.root, "gone"))
-    _ = (team.folder(team.root, "last"), team.trash(gone), team.delete("/trash/{gone}"))
+    _ = (team.folder(team.root, "last"), team.trash_and_purge(gone))
     for (parent, target) in [(team.root, file), (team.root, gone), (other.root, team.root)] {
       expect is_refused_by(
         "target_is_a_folder_or_shortcut",
@@ -275,7 +275,7 @@ test "a shortcut whose target was purged can be copied, and nothing takes that t
   with_team(team => {
     gone = team.folder(team.root, "gone")
     shortcut = team.shortcut(team.root, "link", gone)
-    _ = (team.trash(gone), team.delete("/trash/{gone}"))
+    _ = team.trash_and_purge(gone)
     expect team.copy_to(shortcut, team.root).int_at("target_id") == gone
     expect is_refused_by(
       "target_is_never_replaced",
@@ -289,8 +289,7 @@ test "a shortcut whose target was purged can be copied, and nothing takes that t
 
 test "the database allows just as long a chain of shortcuts as the server can follow" {
   with_team(team => {
-    var last = team.root
-    for hop in 1..=tree.max_hops { last = team.shortcut(team.root, "hop {hop}", last) }
+    last = team.chain(team.root, team.root, tree.max_hops)
     expect is_refused_by("at_most_40_hops", insertion(team.root, "shortcut", target_id: last))
   })
 }
@@ -304,7 +303,7 @@ test "only a live shortcut's target changes, and only to a folder or a shortcut 
     (link, item) = (team.shortcut(team.root, "link", team.root), team.folder(team.root, "item"))
     part = team.shortcut(item, "part", team.root)
     (file, gone) = (team.file(team.root, "file", 0), team.folder(team.root, "gone"))
-    _ = (team.trash(item), team.trash(gone), team.delete("/trash/{gone}"))
+    _ = (team.trash(item), team.trash_and_purge(gone))
     for target in [file, gone, new_team(team.client).root] {
       expect is_refused_by("target_is_a_folder_or_shortcut", pointing(link, target))
     }

@@ -170,3 +170,14 @@ pub fn Team.copy_to(self, id: Int, parent_id: Int) -> Reply {
 
 pub fn Team.trash(self, id: Int) -> Reply { @post("/entries/{id}/trash") }
 pub fn Team.restore(self, id: Int) -> Reply { @post("/trash/{id}/restore") }
+pub fn Team.purge(self, id: Int) -> Reply { @delete("/trash/{id}") }
+
+pub fn Team.trash_and_purge(self, id: Int) -> Reply {
+  _ = @trash(id)
+  @purge(id)
+}
+
+// One field of each row of the report of broken shortcuts.
+pub fn Team.broken(self, field: Str) -> List<Text> {
+  texts(@get("/broken-shortcuts"), "items", field)
+}

@@ -14,7 +14,7 @@ test "a team's ids follow on from each other, whatever it purges and other teams
     expect team.copy_to(first, team.root).int_at("id") == first + 2
 
     _ = team.trash(first + 2)
-    expect team.delete("/trash/{first + 2}").status() == 204
+    expect team.purge(first + 2).status() == 204
     expect team.shortcut(team.root, "c", first) == first + 4
   })
 }

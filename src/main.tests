@@ -64,7 +64,7 @@ fn set_up_team(name: Str) -> Customer {
     _ = (owner.shortcut(owner.root, "{name} link {n}", doomed), owner.trash(doomed))
     if n == 3 { _ = owner.get("/trash/{doomed}/children") }
     if n == 0 { _ = owner.restore(doomed) }
-    if n == 1 { _ = owner.delete("/trash/{doomed}") }
+    if n == 1 { _ = owner.purge(doomed) }
   }
 
   _ = owner.point(owner.shortcut(owner.root, "{name} link", owner.root), folder)

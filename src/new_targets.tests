@@ -3,9 +3,7 @@ import keys
 import tasks
 import server/scenarios
 import server/test_db
-import ./helpers {
-  Team, all_rows, is_conflict, named, new_team, sign_up, test_keys, texts, with_team,
-}
+import ./helpers { Team, all_rows, is_conflict, named, new_team, sign_up, test_keys, with_team }
 
 with scenarios
 with Keys, keys.KeyChecks = test_keys()
@@ -26,9 +24,6 @@ fn with_years(scene: fn(Years)) {
 }
 
 fn Team.end_of(self, path: Str) -> Text { @resolve(path).text_at("path") }
-
-// One field of each row of the report of broken shortcuts.
-fn Team.broken(self, field: Str) -> List<Text> { texts(@get("/broken-shortcuts"), "items", field) }
 
 test "any member points a shortcut elsewhere, and those that point at it follow" {
   with_years((Years { team, old_year, current, latest, new_year, .. }) => {
@@ -63,7 +58,7 @@ test "a new target mends a shortcut, and restoring the old one doesn't take it b
 
 test "a new target mends a shortcut whose folder was purged" {
   with_years((Years { team, old_year, current, latest, new_year, .. }) => {
-    _ = (team.trash(old_year), team.delete("/trash/{old_year}"))
+    _ = team.trash_and_purge(old_year)
     expect team.broken("reason") == ["purged", "purged"]
     expect team.point(latest, new_year).status() == 200
     expect team.broken("shortcut.name") == ["current"]
@@ -207,7 +202,7 @@ test "a chain that's partly in the trash counts until it's purged, so it can alw
     expect team.restore(item).status() == 200
     expect team.end_of("/start") == "/"
 
-    _ = (team.trash(item), team.delete("/trash/{item}"))
+    _ = team.trash_and_purge(item)
     expect team.point(link, one_hop).status() == 200
   })
 }

@@ -77,7 +77,7 @@ fn send(team: Team, ids: Map<Int, Int>, action: Action) -> Reply {
     :copy_to(node, to) => team.post("/entries/{ids[node]}/copy", body_of(to, ids))
     :trash(node) => team.trash(ids[node])
     :restore(node, to) => team.post("/trash/{ids[node]}/restore", body_of(to, ids))
-    :purge(node) => team.delete("/trash/{ids[node]}")
+    :purge(node) => team.purge(ids[node])
   }
 }
 

@@ -63,9 +63,8 @@ test "a shortcut leads to a folder of its own team, in at most 40 hops" {
     )
     expect team.add_shortcut(team.root, "a", new_team(team.client).root).status() == 404
 
-    var last = team.root
-    for hop in 1..=40 { last = team.shortcut(team.root, "hop {hop}", last) }
-    expect team.resolve("/hop 40").int_at("id") == team.root
+    last = team.chain(team.root, team.root, 40)
+    expect team.resolve(team.path_of(last)).int_at("id") == team.root
     expect is_conflict(team.add_shortcut(team.root, "hop 41", last), "too_many_hops")
   })
 }

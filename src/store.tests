@@ -65,7 +65,7 @@ test "what the first release trashed can be looked in, and restored or purged in
     expect texts(team.get("/trash/2/children"), "items", "old_path") == ["/art/a", "/art/broken"]
     expect texts(team.get("/trash/search?name=A"), "items", "old_path") == ["/art", "/art/a"]
     expect team.restore(3).text_at("path") == "/a"
-    expect team.delete("/trash/5").status() == 204
+    expect team.purge(5).status() == 204
     expect team.get("/trash").int_at("items.0.bytes") == 0
     expect team.get("/trash/2/children").int_at("items.size") == 0
   })

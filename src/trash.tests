@@ -94,7 +94,7 @@ test "a branch returns to its parent wherever that has gone, or else to the near
     _ = (team.trash(middle), team.folder(outer, "middle"))
     expect team.restore(files[1]).text_at("path") == "/outer/b"
 
-    expect team.delete("/trash/{middle}").status() == 204
+    expect team.purge(middle).status() == 204
     expect team.restore(files[2]).text_at("path") == "/outer/c"
 
     _ = team.trash(outer)
@@ -150,11 +150,11 @@ test "only administrators purge, and only what's in the trash" {
     member = team.joined_by("bo", "member")
     branch = team.folder(team.root, "branch")
     _ = (team.file(branch, "a", 1), team.shortcut(team.root, "link", branch))
-    expect team.delete("/trash/{branch}").status() == 404
+    expect team.purge(branch).status() == 404
 
     _ = member.trash(branch)
-    expect member.delete("/trash/{branch}").status() == 403
-    expect team.delete("/trash/{branch}").status() == 204
+    expect member.purge(branch).status() == 403
+    expect team.purge(branch).status() == 204
     expect team.restore(branch).status() == 404
     expect is_conflict(team.resolve("/link"), "leads_nowhere")
   })
@@ -172,7 +172,7 @@ test "the trash counts toward a team's 200,000 entries, until a purge gives them
     expect is_conflict(team.add_file(team.root, "b", 1), "too_many_entries")
 
     // What was trashed from it earlier still counts.
-    _ = team.delete("/trash/{branch}")
+    _ = team.purge(branch)
     for name in ["b", "c"] { expect team.add_file(team.root, name, 1).status() == 201 }
     expect is_conflict(team.add_file(team.root, "d", 1), "too_many_entries")
   })

@@ -279,13 +279,6 @@ test "a search comes a page at a time, by rising id over all the items" {
 
 // ## Restoring
 
-// Each as its path and its reason.
-fn Team.broken_shortcuts(self) -> List<Text> {
-  reply = @get("/broken-shortcuts")
-  reasons = texts(reply, "items", "reason")
-  List.filled_by(reasons.size, i => "{reply.text_at("items.{i}.shortcut.path")} {reasons[i]}")
-}
-
 test "a file comes back alone when its item has no room, and a refusal changes nothing" {
   with_office(office => {
     Office { member, clients, contract, .. } = office
@@ -315,7 +308,7 @@ test "a folder comes back with its quota and shortcuts, and is home to what was 
     expect reply.text_at("path") == "/acme"
     expect reply.int_at("usage") == 25 and reply.int_at("quota") == 50
     expect team.resolve("/go/contract.pdf").int_at("id") == office.contract
-    expect team.broken_shortcuts() == ["/acme/clips trashed"]
+    expect team.broken("shortcut.path") == ["/acme/clips"] and team.broken("reason") == ["trashed"]
     expect team.items().map(item => (item.id, item.bytes))
       == [(office.clients, 900), (office.old_txt, 7)]
 
@@ -399,15 +392,16 @@ test "only a part's own depth has to fit" {
 test "an admin drops one huge part, and the rest can then be restored" {
   with_office(office => {
     Office { team, member, clients, raw, .. } = office
-    expect member.delete("/trash/{raw}").status() == 403
-    expect team.joined_by("cy", "admin").delete("/trash/{raw}").status() == 204
+    expect member.purge(raw).status() == 403
+    expect team.joined_by("cy", "admin").purge(raw).status() == 204
     expect team.items()[0].bytes == 25 and team.found("video") == []
-    for id in [raw, office.video] { expect team.delete("/trash/{id}").status() == 404 }
+    for id in [raw, office.video] { expect team.purge(id).status() == 404 }
 
     expect member.restore(clients).status() == 200
     expect team.usages([team.root]) == [825]
     expect team.items().map(item => item.id) == [office.old_txt]
-    expect team.broken_shortcuts() == ["/clients/acme/clips purged"]
+    expect team.broken("shortcut.path") == ["/clients/acme/clips"]
+      and team.broken("reason") == ["purged"]
   })
 }
 
@@ -415,8 +409,8 @@ test "an item outlasts all of its parts, and so does what was trashed from them"
   with_office(office => {
     team = office.team
     items = team.items()
-    for id in [office.acme, office.raw] { expect team.delete("/trash/{id}").status() == 204 }
-    expect team.broken_shortcuts() == ["/go purged"]
+    for id in [office.acme, office.raw] { expect team.purge(id).status() == 204 }
+    expect team.broken("shortcut.path") == ["/go"] and team.broken("reason") == ["purged"]
     expect team.items() == [Listed { ..items[0], bytes: 0 }, items[1]]
 
     expect team.restore(office.clients).int_at("usage") == 0
@@ -429,7 +423,7 @@ test "a purged part gives back just its own entries" {
   with_office(office => {
     team = office.team
     execute_plainly("update team set entry_count = 200000")
-    expect team.delete("/trash/{office.acme}").status() == 204
+    expect team.purge(office.acme).status() == 204
     for name in ["a", "b", "c", "d"] { expect team.add_file(team.root, name, 0).status() == 201 }
     expect is_conflict(team.add_file(team.root, "e", 0), "too_many_entries")
   })
@@ -440,7 +434,7 @@ test "when a part is purged as its item is restored, nothing live is destroyed" 
     Office { team, notes, .. } = office
     _ = team.set_quota(team.root, 2000)
     statuses = simulate(only: [], () => tasks.map_index(2, i => if i == 0 {
-      team.delete("/trash/{notes}").status()
+      team.purge(notes).status()
     } else {
       office.member.restore(office.clients).status()
     }))

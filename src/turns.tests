@@ -152,7 +152,7 @@ test "no kind of change to a tree takes a lock that teams share" {
         team.trash(folder),
         team.restore(folder),
         team.trash(folder),
-        team.delete("/trash/{folder}"),
+        team.purge(folder),
       ]
       expect replies.all(reply => reply.status() is 200 | 201 | 204)
       expect Clock.now() - start < 1s
@@ -167,7 +167,7 @@ test "nor does restoring or purging a part" {
     _ = team.trash(item)
     while_committing("lock table st_rule_turns", () => {
       expect without_waiting(() => team.restore(kept)).status() == 200
-      expect without_waiting(() => team.delete("/trash/{doomed}")).status() == 204
+      expect without_waiting(() => team.purge(doomed)).status() == 204
     })
   })
 }
