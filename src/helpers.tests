@@ -1,11 +1,11 @@
 // Shared by the scenes, which run the real server beside an empty database, on a simulated network
 // and clock.
-import json
+import json { Json }
 import keys { FakeKeys }
 import sql
 import tasks
 import server/db { Schema }
-import server/scenarios { Reply, TestClient, as_user }
+import server/scenarios { Reply, TestClient, as_user, wait }
 import server/test_db
 import ./database
 import ./main
@@ -40,6 +40,8 @@ pub fn texts(reply: Reply, list: Str, field: Str) -> List<Text> {
   List.filled_by(reply.int_at("{list}.size"), i => reply.text_at("{list}.{i}.{field}"))
 }
 
+// ## Teams
+
 // One person's view of one team.
 pub data Team { client: TestClient, path: Text, root: Int }
 
@@ -70,6 +72,8 @@ pub fn Team.joined_by(self, account: Str, role: Str) -> Team {
   expect @set_role(account, role).status() == 204
   Team { ..self, client }
 }
+
+// ## Folders and files
 
 pub fn placed(parent_id: Int, name: Str) -> json.Writer {
   json.object().put("parent_id", parent_id).put("name", name)
@@ -114,6 +118,108 @@ pub fn Team.move(self, id: Int, parent_id: Int) -> Reply {
   @post("/entries/{id}/move", into(parent_id))
 }
 
+pub fn Team.copy_to(self, id: Int, parent_id: Int) -> Reply {
+  @post("/entries/{id}/copy", into(parent_id))
+}
+
+// ## Shortcuts
+
+pub fn Team.add_shortcut(self, parent_id: Int, name: Str, target_id: Int) -> Reply {
+  @post("/shortcuts", placed(parent_id, name).put("target_id", target_id).finish())
+}
+
+pub fn Team.shortcut(self, parent_id: Int, name: Str, target_id: Int) -> Int {
+  @add_shortcut(parent_id, name, target_id).int_at("id")
+}
+
+pub fn Team.point(self, id: Int, target_id: Int) -> Reply {
+  @put("/entries/{id}/target", json.object().put("target_id", target_id).finish())
+}
+
+// Adds shortcuts to a folder, each pointing at the one before, and returns the last.
+pub fn Team.chain(self, parent_id: Int, target_id: Int, hops: Int) -> Int {
+  var last = target_id
+  for _ in 0..hops { last = @shortcut(parent_id, "to {last}", last) }
+  last
+}
+
+// One field of each row of the report of broken shortcuts.
+pub fn Team.broken(self, field: Str) -> List<Text> {
+  texts(@get("/broken-shortcuts"), "items", field)
+}
+
+pub fn Team.resolve(self, path: Str) -> Reply { @get("/resolve?path={path.percent_encode()}") }
+
+// ## The trash
+
+pub fn Team.trash(self, id: Int) -> Reply { @post("/entries/{id}/trash") }
+pub fn Team.restore(self, id: Int) -> Reply { @post("/trash/{id}/restore") }
+pub fn Team.purge(self, id: Int) -> Reply { @delete("/trash/{id}") }
+
+pub fn Team.trash_and_purge(self, id: Int) -> Reply {
+  _ = @trash(id)
+  @purge(id)
+}
+
+// A team whose trash has `clients` and `old_txt`, and whose root has room for only 200 more bytes.
+pub data Office {
+  team: Team,
+  member: Team,
+  clients: Int,
+  acme: Int,
+  contract: Int,
+  old_txt: Int,
+  notes: Int,
+  raw: Int,
+  video: Int,
+  clips: Int,
+}
+
+pub fn with_office(scene: fn(Office)) {
+  with_team(team => {
+    member = team.joined_by("bo", "member")
+    clients = team.folder(team.root, "clients")
+    acme = team.folder(clients, "acme")
+    _ = (team.set_quota(team.root, 1000), team.set_quota(acme, 50))
+    contract = team.file(acme, "contract.pdf", 5)
+    (old_txt, notes) = (team.file(acme, "old.txt", 7), team.file(acme, "notes.txt", 20))
+    raw = team.folder(clients, "raw")
+    (video, clips) = (team.file(raw, "video.mov", 900), team.shortcut(acme, "clips", raw))
+    _ = (team.shortcut(team.root, "go", acme), team.trash(old_txt))
+    wait(1s)
+    _ = (member.trash(clients), team.file(team.root, "new.bin", 800))
+    wait(1s)
+    scene(Office { team, member, clients, acme, contract, old_txt, notes, raw, video, clips })
+  })
+}
+
+pub data Listed is Json {
+  id: Int,
+  item_id: Int,
+  kind: Text,
+  name: Text,
+  bytes: Int,
+  old_path: Text,
+  trashed_at: Moment,
+  trashed_by: Text,
+}
+
+pub fn rows(reply: Reply) -> List<Listed> {
+  json.decode_strict<List<Listed>>(reply.json_at("items"))
+}
+
+pub fn Team.items(self) -> List<Listed> { rows(@get("/trash")) }
+pub fn Team.search(self, text: Str) -> Reply { @get("/trash/search?name={text.percent_encode()}") }
+
+pub fn Team.found(self, text: Str) -> List<Text> { texts(@search(text), "items", "name") }
+
+// What a part of this item should show.
+pub fn Listed.part(self, id: Int, kind: Str, old_path: Str, bytes: Int) -> Listed {
+  Listed { ..self, id, kind, name: old_path.cut_last('/').1 else "", bytes, old_path }
+}
+
+// ## Plain SQL
+
 // All that's stored of the teams and their trees, to show that a refused change left it alone.
 pub fn all_rows() -> Text {
   "{test_db.rows("select * from team order by id")} {test_db.rows("select * from entry order by id")}"
@@ -141,43 +247,4 @@ pub fn execute_and_linger(statement: sql.Statement, time: Duration) {
       _ = tasks.sleep(time)
     })
   }
-}
-
-pub fn Team.add_shortcut(self, parent_id: Int, name: Str, target_id: Int) -> Reply {
-  @post("/shortcuts", placed(parent_id, name).put("target_id", target_id).finish())
-}
-
-pub fn Team.shortcut(self, parent_id: Int, name: Str, target_id: Int) -> Int {
-  @add_shortcut(parent_id, name, target_id).int_at("id")
-}
-
-pub fn Team.point(self, id: Int, target_id: Int) -> Reply {
-  @put("/entries/{id}/target", json.object().put("target_id", target_id).finish())
-}
-
-// Adds shortcuts to a folder, each pointing at the one before, and returns the last.
-pub fn Team.chain(self, parent_id: Int, target_id: Int, hops: Int) -> Int {
-  var last = target_id
-  for _ in 0..hops { last = @shortcut(parent_id, "to {last}", last) }
-  last
-}
-
-pub fn Team.resolve(self, path: Str) -> Reply { @get("/resolve?path={path.percent_encode()}") }
-
-pub fn Team.copy_to(self, id: Int, parent_id: Int) -> Reply {
-  @post("/entries/{id}/copy", into(parent_id))
-}
-
-pub fn Team.trash(self, id: Int) -> Reply { @post("/entries/{id}/trash") }
-pub fn Team.restore(self, id: Int) -> Reply { @post("/trash/{id}/restore") }
-pub fn Team.purge(self, id: Int) -> Reply { @delete("/trash/{id}") }
-
-pub fn Team.trash_and_purge(self, id: Int) -> Reply {
-  _ = @trash(id)
-  @purge(id)
-}
-
-// One field of each row of the report of broken shortcuts.
-pub fn Team.broken(self, field: Str) -> List<Text> {
-  texts(@get("/broken-shortcuts"), "items", field)
 }

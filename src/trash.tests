@@ -1,11 +1,15 @@
 import keys
-import server/scenarios { wait }
+import tasks
+import server/scenarios { Reply, wait }
 import ./helpers {
-  all_rows, execute_plainly, into, is_conflict, named, test_keys, texts, with_team,
+  Listed, Office, Team, all_rows, execute_plainly, into, is_conflict, named, new_team, rows,
+  sign_up, test_keys, texts, with_office, with_team,
 }
 
 with scenarios
 with Keys, keys.KeyChecks = test_keys()
+
+// ## Whole items
 
 test "a trashed branch frees its bytes and is out of reach, until it's restored" {
   with_team(team => {
@@ -175,5 +179,230 @@ test "the trash counts toward a team's 200,000 entries, until a purge gives them
     _ = team.purge(branch)
     for name in ["b", "c"] { expect team.add_file(team.root, name, 1).status() == 201 }
     expect is_conflict(team.add_file(team.root, "d", 1), "too_many_entries")
+  })
+}
+
+// ## Looking inside an item
+
+fn Team.look_in(self, id: Int) -> Reply { @get("/trash/{id}/children") }
+
+test "a member sees what's in a trashed folder, without what was trashed from it before" {
+  with_office(office => {
+    Office { member, clients, acme, old_txt, .. } = office
+    items = member.items()
+    expect items.map(item => (item.id, item.item_id)) == [(clients, clients), (old_txt, old_txt)]
+    expect items.map(item => item.trashed_by) == ["bo", "ann"]
+
+    expect rows(member.look_in(clients)) == [
+      items[0].part(acme, "folder", "/clients/acme", 25),
+      items[0].part(office.raw, "folder", "/clients/raw", 900),
+    ]
+    expect rows(member.look_in(acme)) == [
+      items[0].part(office.clips, "shortcut", "/clients/acme/clips", 0),
+      items[0].part(office.contract, "file", "/clients/acme/contract.pdf", 5),
+      items[0].part(office.notes, "file", "/clients/acme/notes.txt", 20),
+    ]
+    expect member.get("/entries/{office.contract}").status() == 404
+  })
+}
+
+test "only a folder in the team's own trash can be looked in" {
+  with_office(office => {
+    team = office.team
+    to_root = team.shortcut(team.root, "up", team.root)
+    _ = team.trash(to_root)
+    for id in [office.clips, office.contract, office.old_txt, to_root] {
+      expect is_conflict(team.look_in(id), "not_a_folder")
+    }
+
+    for id in [team.root, team.file(team.root, "live", 0), to_root + 100] {
+      expect team.look_in(id).status() == 404
+    }
+
+    expect Team { ..team, client: sign_up("cy") }.look_in(office.clients).status() == 404
+    expect new_team(team.client).look_in(office.clients).status() == 404
+  })
+}
+
+test "a trashed folder's children come a page at a time, with the paths that they had" {
+  with_team(team => {
+    outer = team.folder(team.root, "outer")
+    docs = team.folder(outer, "Docs")
+    for name in ["c", "B", "a"] { _ = team.folder(docs, name) }
+    _ = (team.trash(docs), team.move(outer, team.folder(team.root, "later")))
+
+    first = team.get("/trash/{docs}/children?limit=2")
+    expect texts(first, "items", "old_path") == ["/outer/Docs/a", "/outer/Docs/B"]
+    rest = team.get("/trash/{docs}/children?after={first.text_at("next")}")
+    expect texts(rest, "items", "name") == ["c"]
+    expect rows(team.look_in(rest.int_at("items.0.id"))) == []
+  })
+}
+
+// ## Restoring a part
+
+test "a file comes back alone when its item has no room, and a refusal changes nothing" {
+  with_office(office => {
+    Office { member, clients, contract, .. } = office
+    _ = member.file(member.root, "Contract.pdf", 0)
+    (items, before) = (member.items(), all_rows())
+    for id in [clients, office.video] { expect is_conflict(member.restore(id), "over_quota") }
+    expect is_conflict(
+      member.post("/trash/{contract}/restore", named("contract.pdf")),
+      "name_taken",
+    )
+    expect member.post("/trash/{contract}/restore", into(office.raw)).status() == 404
+    expect all_rows() == before and items[0].bytes == 925
+
+    reply = member.restore(contract)
+    expect reply.text_at("path") == "/contract (2).pdf" and reply.int_at("id") == contract
+    expect member.usages([member.root]) == [805]
+    expect member.items() == [Listed { ..items[0], bytes: 920 }, items[1]]
+    expect rows(member.look_in(clients)).map(part => part.bytes) == [20, 900]
+    expect member.restore(contract).status() == 404
+  })
+}
+
+test "a folder comes back with its quota and shortcuts, and is home to what was trashed from it" {
+  with_office(office => {
+    team = office.team
+    reply = team.restore(office.acme)
+    expect reply.text_at("path") == "/acme"
+    expect reply.int_at("usage") == 25 and reply.int_at("quota") == 50
+    expect team.resolve("/go/contract.pdf").int_at("id") == office.contract
+    expect team.broken("shortcut.path") == ["/acme/clips"] and team.broken("reason") == ["trashed"]
+    expect team.items().map(item => (item.id, item.bytes))
+      == [(office.clients, 900), (office.old_txt, 7)]
+
+    expect team.restore(office.old_txt).text_at("path") == "/acme/old.txt"
+    expect team.usages([team.root]) == [832]
+  })
+}
+
+test "a part goes where its item would, and not to a folder that has been above it" {
+  with_team(team => {
+    home = team.folder(team.root, "home")
+    item = team.folder(home, "item")
+    files = ["a", "b", "c"].map(name => team.file(team.folder(item, name), "file {name}", 1))
+    _ = (team.trash(item), team.post("/entries/{home}/move", named("renamed")))
+    expect team.restore(files[0]).text_at("path") == "/renamed/file a"
+
+    other = team.folder(team.root, "other")
+    expect team.post("/trash/{files[1]}/restore", into(other)).text_at("path") == "/other/file b"
+
+    _ = team.trash(home)
+    expect team.restore(files[2]).text_at("path") == "/file c"
+  })
+}
+
+test "every other route treats a part as not there" {
+  with_office(office => {
+    Office { team, acme, contract, .. } = office
+    before = all_rows()
+    for reply in [
+      team.get("/entries/{acme}"),
+      team.get("/entries/{acme}/children"),
+      team.get("/entries/{acme}/usage"),
+      team.set_quota(acme, 99),
+      team.resize(contract, 1),
+      team.add_file(acme, "a", 0),
+      team.add_shortcut(team.root, "a", acme),
+      team.move(contract, team.root),
+      team.copy_to(contract, team.root),
+      team.trash(contract),
+    ] {
+      expect reply.status() == 404
+    }
+
+    expect all_rows() == before
+  })
+}
+
+test "when two members restore a file and its folder at once, the file comes back once" {
+  with_office(office => {
+    Office { team, contract, .. } = office
+    statuses = simulate(only: [], () => tasks.map_index(2, i => if i == 0 {
+      team.restore(contract).status()
+    } else {
+      office.member.restore(office.acme).status()
+    }))
+
+    outcome = (statuses[0], statuses[1], team.path_of(contract))
+    expect outcome == (200, 200, "/contract.pdf") or outcome == (404, 200, "/acme/contract.pdf")
+    expect team.usages([team.root]) == [825] and team.items()[0].bytes == 900
+  })
+}
+
+test "only a part's own depth has to fit" {
+  with_team(team => {
+    outermost = team.nest(team.root, 1)
+    third_last = team.nest(outermost, 97)
+    second_last = team.nest(third_last, 1)
+    last = team.nest(second_last, 1)
+    _ = team.trash(outermost)
+    expect team.get("/trash/{second_last}/children").text_at("items.0.old_path") == "/d".repeat(100)
+
+    low = into(team.nest(team.root, 98))
+    expect is_conflict(team.post("/trash/{third_last}/restore", low), "too_deep")
+    expect team.post("/trash/{second_last}/restore", low).status() == 200
+    expect team.path_of(last) == "/d".repeat(100)
+  })
+}
+
+// ## Purging a part
+
+test "an admin drops one huge part, and the rest can then be restored" {
+  with_office(office => {
+    Office { team, member, clients, raw, .. } = office
+    expect member.purge(raw).status() == 403
+    expect team.joined_by("cy", "admin").purge(raw).status() == 204
+    expect team.items()[0].bytes == 25 and team.found("video") == []
+    for id in [raw, office.video] { expect team.purge(id).status() == 404 }
+
+    expect member.restore(clients).status() == 200
+    expect team.usages([team.root]) == [825]
+    expect team.items().map(item => item.id) == [office.old_txt]
+    expect team.broken("shortcut.path") == ["/clients/acme/clips"]
+      and team.broken("reason") == ["purged"]
+  })
+}
+
+test "an item outlasts all of its parts, and so does what was trashed from them" {
+  with_office(office => {
+    team = office.team
+    items = team.items()
+    for id in [office.acme, office.raw] { expect team.purge(id).status() == 204 }
+    expect team.broken("shortcut.path") == ["/go"] and team.broken("reason") == ["purged"]
+    expect team.items() == [Listed { ..items[0], bytes: 0 }, items[1]]
+
+    expect team.restore(office.clients).int_at("usage") == 0
+    expect team.get("/entries/{office.clients}/children").int_at("items.size") == 0
+    expect team.restore(office.old_txt).text_at("path") == "/clients/old.txt"
+  })
+}
+
+test "a purged part gives back just its own entries" {
+  with_office(office => {
+    team = office.team
+    execute_plainly("update team set entry_count = 200000")
+    expect team.purge(office.acme).status() == 204
+    for name in ["a", "b", "c", "d"] { expect team.add_file(team.root, name, 0).status() == 201 }
+    expect is_conflict(team.add_file(team.root, "e", 0), "too_many_entries")
+  })
+}
+
+test "when a part is purged as its item is restored, nothing live is destroyed" {
+  with_office(office => {
+    Office { team, notes, .. } = office
+    _ = team.set_quota(team.root, 2000)
+    statuses = simulate(only: [], () => tasks.map_index(2, i => if i == 0 {
+      team.purge(notes).status()
+    } else {
+      office.member.restore(office.clients).status()
+    }))
+
+    outcome =
+      (statuses[0], statuses[1], team.get("/entries/{notes}").status(), team.usages([team.root])[0])
+    expect outcome == (204, 200, 404, 1705) or outcome == (404, 200, 200, 1725)
   })
 }
