@@ -9,17 +9,38 @@ import ./helpers {
 with scenarios
 with Keys, keys.KeyChecks = test_keys()
 
-// Runs `meanwhile` when two of the team's changes are stuck, as they would be behind a long purge.
-// They stay so for longer than a request will queue.
-fn while_busy(team: Team, meanwhile: concurrent fn()) {
-  _ = tasks.map_index(4, i => {
+// Starts so many callers, each a moment after the last, and waits for them all.
+fn in_line(count: Size, caller: concurrent fn(Int)) {
+  _ = tasks.map_index(count, i => {
     _ = tasks.sleep(100ms * i)
-    match i {
-      0 => execute_and_linger("update team set name = name where root_id = {team.root}", 28s)
-      1 | 2 => expect team.add_file(team.root, "stuck {i}", 1).status() == 201
-      else => meanwhile()
-    }
+    caller(i)
   })
+}
+
+// Runs `meanwhile` when a statement is taking long to commit, as a large copy or purge does.
+fn while_locked(statement: sql.Statement, time: Duration, meanwhile: concurrent fn()) {
+  in_line(2, i => if i == 0 { execute_and_linger(statement, time) } else { meanwhile() })
+}
+
+fn locking(team: Team) -> sql.Statement {
+  "update team set name = name where root_id = {team.root}"
+}
+
+// Two of the team's changes are stuck, for longer than a request will queue.
+fn while_busy(team: Team, meanwhile: concurrent fn()) {
+  while_locked(locking(team), 28s, () => in_line(3, i => match i {
+    0 | 1 => expect team.add_file(team.root, "stuck {i}", 1).status() == 201
+    else => meanwhile()
+  }))
+}
+
+// A copy has the team's turn, and nothing else is waiting for it.
+fn while_copying(team: Team, time: Duration, meanwhile: concurrent fn()) {
+  original = team.folder(team.root, "original")
+  while_locked(locking(team), time, () => in_line(2, i => match i {
+    0 => expect team.copy_to(original, team.root).status() == 201
+    else => meanwhile()
+  }))
 }
 
 fn without_waiting(request: fn() -> Reply) -> Reply {
@@ -79,54 +100,34 @@ test "whoever isn't in a team can't tell that it's busy" {
 test "when a team's reads are stuck, only a member's read gets team_busy" {
   with_team(team => {
     (outsider, root) = (Team { ..team, client: sign_up("bo") }, "/entries/{team.root}")
-    _ = tasks.map_index(6, i => {
-      _ = tasks.sleep(100ms * i)
-      match i {
-        0 => execute_and_linger("lock table entry", 28s)
-        1..=4 => expect team.get(root).status() == 200
-        else => {
-          expect without_waiting(() => outsider.get(root)).status() == 404
-          expect team.get(root).text_at("code") == "team_busy"
-        }
-      }
-    })
+    while_locked("lock table entry", 28s, () => in_line(5, i => if i < 4 {
+      expect team.get(root).status() == 200
+    } else {
+      expect without_waiting(() => outsider.get(root)).status() == 404
+      expect team.get(root).text_at("code") == "team_busy"
+    }))
   })
 }
 
 test "a member who is removed while their change waits gets 404, and changes nothing" {
   with_team(team => {
     member = team.joined_by("bo", "member")
-    _ = tasks.map_index(4, i => {
-      _ = tasks.sleep(100ms * i)
-      if i == 0 {
-        execute_and_linger(
-          """
-            with locked as (update team set name = name returning id)
-            delete from membership where account = 'bo' and team_id in (select id from locked)
-            """,
-          5s,
-        )
-      } else {
-        expect member.add_file(team.root, "late {i}", 1).status() == 404
-      }
+    removal: sql.Statement = """
+      with locked as (update team set name = name returning id)
+      delete from membership where account = 'bo' and team_id in (select id from locked)
+      """
+    while_locked(removal, 5s, () => {
+      in_line(3, i => expect member.add_file(team.root, "late {i}", 1).status() == 404)
     })
 
     expect team.usages([team.root]) == [0]
   })
 }
 
-// Runs `meanwhile` when a statement is taking long to commit, as a large copy does.
-fn while_committing(statement: sql.Statement, meanwhile: concurrent fn()) {
-  _ = tasks.map_index(2, i => {
-    _ = tasks.sleep(100ms * i)
-    if i == 0 { execute_and_linger(statement, 10s) } else { meanwhile() }
-  })
-}
-
 test "a change doesn't wait for another team's to commit" {
   with_team(team => {
     (other, folder) = (new_team(sign_up("bo")), team.folder(team.root, "a"))
-    while_committing("update entry set name = 'A' where id = {folder}", () => {
+    while_locked("update entry set name = 'A' where id = {folder}", 10s, () => {
       expect without_waiting(() => other.add_file(other.root, "a", 1)).status() == 201
     })
   })
@@ -136,7 +137,7 @@ test "a change doesn't wait for another team's to commit" {
 // would take a tenth of them, so even a rule that stays within one team would hold up others.
 test "no kind of change to a tree takes a lock that teams share" {
   with_team(team => {
-    while_committing("lock table st_rule_turns", () => {
+    while_locked("lock table st_rule_turns", 10s, () => {
       start = Clock.now()
       folder = team.folder(team.root, "folder")
       file = team.file(team.root, "file", 1)
@@ -160,12 +161,12 @@ test "no kind of change to a tree takes a lock that teams share" {
   })
 }
 
-test "nor does restoring or purging a part" {
+test "restoring or purging a part takes no lock that teams share" {
   with_team(team => {
     item = team.folder(team.root, "item")
     (kept, doomed) = (team.file(item, "kept", 1), team.file(item, "doomed", 1))
     _ = team.trash(item)
-    while_committing("lock table st_rule_turns", () => {
+    while_locked("lock table st_rule_turns", 10s, () => {
       expect without_waiting(() => team.restore(kept)).status() == 200
       expect without_waiting(() => team.purge(doomed)).status() == 204
     })
@@ -176,7 +177,7 @@ test "an account that's busy in many teams doesn't shut out other accounts" {
   with_team(team => {
     busy = List.filled_by(10, _ => new_team(team.client))
     other = new_team(sign_up("bo"))
-    while_committing("update team set name = name where root_id <> {other.root}", () => {
+    while_locked("update team set name = name where root_id <> {other.root}", 10s, () => {
       _ = tasks.map_index(21, i => if i < 20 {
         expect busy[i / 2].add_file(busy[i / 2].root, "stuck {i}", 1).status() == 201
       } else {
@@ -192,7 +193,7 @@ test "however an account spreads slow requests over teams, they all finish and o
   with_server(() => {
     (ann, other) = (sign_up("ann"), new_team(sign_up("bo")))
     teams = List.filled_by(team_count, _ => new_team(ann))
-    while_committing("lock table entry", () => {
+    while_locked("lock table entry", 10s, () => {
       _ = tasks.map_index(25, i => {
         team = teams[i % team_count]
         if i < reads {
@@ -206,19 +207,6 @@ test "however an account spreads slow requests over teams, they all finish and o
         }
       })
     })
-  })
-}
-
-// Runs `meanwhile` when a copy has the team's turn, and nothing else is waiting for it.
-fn while_copying(team: Team, time: Duration, meanwhile: concurrent fn()) {
-  original = team.folder(team.root, "original")
-  _ = tasks.map_index(3, i => {
-    _ = tasks.sleep(100ms * i)
-    match i {
-      0 => execute_and_linger("update team set name = name where root_id = {team.root}", time)
-      1 => expect team.copy_to(original, team.root).status() == 201
-      else => meanwhile()
-    }
   })
 }
 
