@@ -10,11 +10,7 @@ from service import MAX_DEPTH, MAX_ENTRIES, Team, execute, run
 def widest_folder():
     team, files = Team("wide"), MAX_ENTRIES // 2 - 2
     wide = team.add("folders", team.root, "wide")
-    team.seed(f"""
-        insert into entry (team_id, parent_id, kind, name, name_key, bytes)
-        select {team.id}, {wide}, 'file', 'a (' || n || ')', 'a (' || n || ')', 1
-        from generate_series(2, {files} + 1) n;
-        update entry set bytes = {files} where id in ({wide}, {team.root})""")
+    team.fill(wide, files, name="a (%s)", first=2)
     twin = team.send(201, "POST", f"/entries/{wide}/copy", {})["id"]
 
     file = team.add("files", wide, "a", size=1)

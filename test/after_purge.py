@@ -4,13 +4,7 @@ import time
 from concurrent.futures import ThreadPoolExecutor
 from service import Team, execute, run, within
 
-
-def branch(team, name, doublings):
-    top = team.add("folders", team.root, name)
-    for letter in "abcde":
-        team.add("files", top, letter * 34, size=1)
-    team.double(top, doublings)
-    return top
+FILES = [letter * 34 for letter in "abcde"]
 
 
 def copy_after_a_purge():
@@ -18,13 +12,13 @@ def copy_after_a_purge():
     execute("alter table entry set (autovacuum_enabled = off)")
     team = Team("ann")
     member = team.joined_by("bo")
-    big = branch(team, "big", 15)
+    big = team.branch("big", FILES, 15)
     for n in range(8):
         team.add("files", team.root, f"file {n}", size=1)
     team.purge(big)
     execute("vacuum analyze entry")
 
-    again = branch(team, "again", 12)
+    again = team.branch("again", FILES, 12)
     with ThreadPoolExecutor(3) as pool:
         copy = pool.submit(within, 10, lambda: team.send(201, "POST", f"/entries/{again}/copy", {}))
         time.sleep(0.2)

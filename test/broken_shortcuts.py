@@ -5,11 +5,8 @@ from service import Team, run, within
 
 def all_broken_and_then_none():
     team = Team("broken")
-    gone, top = team.add("folders", team.root, "g"), team.add("folders", team.root, "top")
-    for letter in "abcd":
-        team.add("files", top, letter, size=1)
-    team.add("shortcuts", top, "link", target_id=gone)
-    team.double(top, 15)
+    gone = team.add("folders", team.root, "g")
+    team.branch("top", list("abcd"), 15, link_to=gone)
     team.send(204, "POST", f"/entries/{gone}/trash")
 
     pages = within(30, team.broken_pages)

@@ -2,7 +2,7 @@
 """What a request's cost may not depend on. The cost is how many pages Postgres reads, which unlike
 the time is the same on a busy machine."""
 import random
-from service import Team, execute, run
+from service import ITSELF, Team, execute, run
 
 
 def pages_so_far():
@@ -37,18 +37,14 @@ def expect_about_the_same(usual, costs, when):
     assert not worse, f"{when}, these read far more pages than usual: {worse}"
 
 
-def branch(team, name_size, doublings):
-    top = team.add("folders", team.root, "top")
-    for letter in "abcd":
-        team.add("files", top, letter * name_size, size=1)
-    team.add("shortcuts", top, "link", target_id=top)
-    team.double(top, doublings)
-    return top
+def files_named(size):
+    return [letter * size for letter in "abcd"]
 
 
 def costs_of_every_route(team, name_size, has_fresh_statistics=False):
     """Works on a new branch of 3,072 entries, and leaves none of them behind."""
-    top, in_root = branch(team, name_size, 9), {"parent_id": team.root}
+    top = team.branch("top", files_named(name_size), 9, link_to=ITSELF)
+    in_root = {"parent_id": team.root}
     if has_fresh_statistics:
         execute("analyze entry")
 
@@ -90,7 +86,7 @@ def what_was_purged():
         (1, 0, "analyze"),
         (255, 8, "vacuum analyze"),
     ]:
-        doomed = branch(team, name_size, 11)
+        doomed = team.branch("top", files_named(name_size), 11, link_to=ITSELF)
         for n in range(files_left):
             team.add("files", team.root, f"{n} of {files_left}", size=0)
         team.purge(doomed)

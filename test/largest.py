@@ -36,14 +36,10 @@ def longest_paths():
 
 def fullest_team():
     team = Team("full")
-    top, target = team.add("folders", team.root, "top"), team.add("folders", team.root, "target")
+    target = team.add("folders", team.root, "target")
 
-    # Copying a branch into itself doubles it, so these 6 entries become 98,304.
-    for letter in "abcd":
-        team.add("files", top, letter * 255, size=1)
-    team.add("shortcuts", top, "link", target_id=target)
-    for _ in range(14):
-        team.send(201, "POST", f"/entries/{top}/copy", {"parent_id": top})
+    # This has 98,304 entries, so with its twin the team is nearly full.
+    top = team.branch("top", [letter * 255 for letter in "abcd"], 14, link_to=target)
     files = 4 << 14
     twin = team.send(201, "POST", f"/entries/{top}/copy", {})["id"]
     assert team.usage(team.root) == 2 * files
@@ -76,8 +72,7 @@ def busiest_shortcut():
     target = hub
     for n in range(47):
         target = team.add("shortcuts", top, f"link {n}", target_id=target if n < MAX_HOPS - 1 else hub)
-    for _ in range(12):
-        team.send(201, "POST", f"/entries/{top}/copy", {"parent_id": top})
+    team.double(top, 12)
 
     one_hop = team.add("shortcuts", team.root, "one hop", target_id=top)
     assert team.point(409, hub, one_hop)["code"] == "too_many_hops"

@@ -6,11 +6,8 @@ from service import MAX_ENTRIES, Team, run, within
 
 def long_text():
     team = Team("long")
-    target, top = team.add("folders", team.root, "g"), team.add("folders", team.root, "top")
-    for digit in "1234":
-        team.add("files", top, "a" * 240 + "q\u0301" + digit, size=1)
-    team.add("shortcuts", top, "link", target_id=target)
-    team.double(top, 15)
+    target = team.add("folders", team.root, "g")
+    top = team.branch("top", ["a" * 240 + "q\u0301" + digit for digit in "1234"], 15, link_to=target)
     team.send(204, "POST", f"/entries/{top}/trash")
 
     page = within(8, lambda: team.search_trash("a" * 200))

@@ -3,6 +3,7 @@ import copy, http.client, json, os, subprocess, time, urllib.parse
 
 OPERATOR_TOKEN = "the-operator-token-for-this-script"
 MAX_ENTRIES, MAX_DEPTH, MAX_HOPS = 200_000, 100, 40
+ITSELF = object()
 
 
 def call(token, method, path, body=None):
@@ -52,6 +53,18 @@ class Team:
         for _ in range(times):
             self.send(201, "POST", f"/entries/{id}/copy", {"parent_id": id})
 
+    def branch(self, name, files, doublings, link_to=None):
+        """Adds a folder to the root, with a file of one byte for each name, and then doubles it. Given
+        `link_to`, which is an id or ITSELF, it also has a shortcut. So four files make 6 << doublings
+        entries with that, and five do without."""
+        top = self.add("folders", self.root, name)
+        for file in files:
+            self.add("files", top, file, size=1)
+        if link_to is not None:
+            self.add("shortcuts", top, "link", target_id=top if link_to is ITSELF else link_to)
+        self.double(top, doublings)
+        return top
+
     def purge(self, id):
         self.send(204, "POST", f"/entries/{id}/trash")
         self.send(204, "DELETE", f"/trash/{id}")
@@ -61,12 +74,12 @@ class Team:
         count = f"(select count(*) - 1 from entry where team_id = {self.id})"
         execute(f"{statements}; update team set entry_count = {count} where id = {self.id}")
 
-    def fill(self, folder, files):
-        """Seeds a folder that's directly in the root with files of one byte."""
+    def fill(self, folder, files, name="seeded %s", first=1):
+        """Seeds a folder that's directly in the root with files of one byte, numbered from `first`."""
         self.seed(f"""
             insert into entry (team_id, parent_id, kind, name, name_key, bytes)
-            select {self.id}, {folder}, 'file', 'seeded ' || n, 'seeded ' || n, 1
-            from generate_series(1, {files}) n;
+            select {self.id}, {folder}, 'file', format('{name}', n), format('{name}', n), 1
+            from generate_series({first}, {first + files - 1}) n;
             update entry set bytes = bytes + {files} where id in ({folder}, {self.root})""")
 
     def joined_by(self, name):
