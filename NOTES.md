@@ -43,9 +43,6 @@ None.
   there. Shortcuts in the trash aren't followed.
 - The newest item is listed first. A part's `old_path` is where it was when its item was trashed, and
   its `trashed_at` and `trashed_by` are its item's.
-- A search lists by rising id. Its text has to be a valid name, and has no wildcards. It ignores case and
-  how an accent was typed. U+0345 is an accent though its capital is a letter, so `α` doesn't find `ᾳ`,
-  but `ΑΙ` does.
 - A part goes where its item would, and missing folders aren't made again. A folder is still an item's
   home if it has been moved or renamed, or has come back as a part, but a new one of the same name isn't.
 - A restore keeps ids and quotas, and only the bytes and the depth of what comes back have to fit. If
@@ -65,8 +62,7 @@ None.
   Moving, copying, trashing or pointing one elsewhere acts on the shortcut itself.
 
 ### Teams and requests
-- Limits: 100 names in a path, 2^53 - 1 bytes in a team, and 100 teams created by one account. An entry's
-  id is never used again, and a team that has used 999,999,999 gets `too_many_entries`.
+- An entry's id is never used again, and a team that has used 999,999,999 gets `too_many_entries`.
 - The operator chooses who has an account, so nothing else limits what one stores, and there's no rate
   limit. A reply under an `Idempotency-Key` is kept for a day.
 - A team's changes take turns, and an account runs at most six requests at once over all its teams.
